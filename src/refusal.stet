@@ -9,6 +9,8 @@ pub type Refusal =
   | not_open(Name)
   | not_yours(Name)
   | too_many_voices
+  | too_much_credit
+  | time_out_of_range
 
 // Returns a code for programs, followed by an explanation for people.
 pub fn Refusal.describe(self) -> Text {
@@ -20,5 +22,7 @@ pub fn Refusal.describe(self) -> Text {
     :not_open(voice) => "not-open {voice} has no player"
     :not_yours(voice) => "not-yours {voice} belongs to another player"
     :too_many_voices => "limit too many voices are open"
+    :too_much_credit => "limit that's too much credit for one call"
+    :time_out_of_range => "limit the stream would end up too late, or at too fine a fraction"
   }
 }

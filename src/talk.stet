@@ -4,6 +4,7 @@ import shared_state
 import tasks
 import server/listener
 import ./ensemble { ClientId, Stage }
+import ./name { Name }
 import ./protocol { Command }
 import ./refusal { Refusal }
 
@@ -60,14 +61,27 @@ fn answer(edit connection: listener.Connection, client: ClientId, line: Str) {
 
 fn run(edit connection: listener.Connection, client: ClientId, tag: Str, command: Command) {
   match command {
-    :open(voice) => {
-      shared_state.change(Stage, (stage, _) => stage.open(client, voice))
-      connection.send("{tag} OK\n")
+    :open(voice, first_bar) => {
+      bar = shared_state.change(Stage, (stage, _) => stage.open(client, voice, first_bar))
+      connection.send("{tag} OK {bar}\n")
+    }
+    :credit(voice, amount) => {
+      end = shared_state.change(Stage, (stage, _) => stage.grant(client, voice, amount))
+      stream(client, voice)
+      connection.send("{tag} OK {end}\n")
     }
     :close(voice) => {
       shared_state.change(Stage, (stage, _) => stage.close(client, voice))
       connection.send("{tag} OK\n")
     }
+  }
+}
+
+// Spends all of a voice's credit. It goes a bar at a time, so that other clients get their turn
+// during a long grant.
+fn stream(client: ClientId, voice: Name) {
+  while shared_state.change(Stage, (stage, _) => stage.advance(client, voice)) is not none {
+    if not tasks.yield_now() { fail listener.EndReason.aborted }
   }
 }
 

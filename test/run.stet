@@ -15,7 +15,7 @@ fn main() {
 
   client = net.connect("127.0.0.1", port)
   client.add("1 OPEN drums\n".bytes)
-  if (client.next() else []) != "1 OK\n".bytes { panic("the voice didn't open") }
+  if (client.next() else []) != "1 OK 0\n".bytes { panic("the voice didn't open") }
 
   // On Windows, :term is a kill.
   stopped = exec.stop(server, :term, 10s)
