@@ -1,0 +1,85 @@
+// What a pattern means: the notes that it has in each bar.
+import ./fraction { Bar, Denominator, Fraction }
+
+// The most notes, rests and groups that a bar can have. This bounds the work of playing one.
+pub const max_steps = 10_000
+
+pub type Node =
+  | rest
+  | sound(Text)
+  | sequence(List<Node>)  // The nodes share the slot equally.
+
+// A tree that's known to be within the limits, in every bar.
+pub type Pattern { root: Node }
+
+pub data Note { start: Fraction, length: Fraction, sound: Text }
+
+pub type Excess = too_many_steps | too_fine
+
+pub fn Pattern.new(take root: Node) -> Pattern fails Excess {
+  _ = measure(root)
+  Pattern { root }
+}
+
+pub fn silence() -> Pattern { Pattern { root: :rest } }
+
+// ## Limits
+
+// Upper bounds on a node's steps, and on the number of parts that it divides its slot into.
+data Extent { steps: Int, parts: Denominator }
+
+fn measure(node: Node) -> Extent fails Excess {
+  (inner_steps, parts) = match node {
+    :rest | :sound(_) => (0, 1)
+    :sequence(nodes) => {
+      inner = nodes.map(each => measure(each))
+      (inner.sum(each => each.steps), nodes.size * finest(inner))
+    }
+  }
+
+  if inner_steps >= max_steps { fail Excess.too_many_steps }
+  Extent { steps: inner_steps + 1, parts: Denominator.of(parts) else fail Excess.too_fine }
+}
+
+fn finest(extents: [Extent]) -> Int { extents.map(extent => extent.parts).max() else 1 }
+
+// ## Playing
+
+// One of the equal parts of a bar. `index` counts such parts from the start of time.
+data Slot { index: Int, per_bar: Int }
+
+fn Slot.part(self, position: Int, parts: Int) -> Slot {
+  Slot { index: @index * parts + position, per_bar: @per_bar * parts }
+}
+
+fn Slot.note(self, sound: Str) -> Note {
+  Note {
+    start: fraction.of(@index, @per_bar) else panic("a Pattern is never too fine"),
+    length: fraction.of(1, @per_bar) else panic("a Pattern is never too fine"),
+    sound,
+  }
+}
+
+fn play(node: Node, slot: Slot, edit notes: List<Note>) {
+  match node {
+    :rest => {}
+    :sound(sound) => notes.push(slot.note(sound))
+    :sequence(nodes) => for i, each in nodes { play(each, slot.part(i, nodes.size), edit notes) }
+  }
+}
+
+// Returns a bar's notes, in the order that they start.
+pub fn Pattern.notes_in(self, bar: Bar) -> List<Note> {
+  require bar < fraction.max_bar
+
+  var notes = List<Note>()
+  play(@root, Slot { index: bar, per_bar: 1 }, edit notes)
+  notes
+}
+
+// Returns the notes of `from`'s bar that start at or after `from`, and before `to`. A note is never
+// cut: it belongs, at its full length, to the stretch that it starts in.
+pub fn Pattern.notes_between(self, from: Fraction, to: Fraction) -> List<Note> {
+  @notes_in(from.floor())
+    .filter(note => not note.start.is_before(from) and note.start.is_before(to))
+}
