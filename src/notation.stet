@@ -15,7 +15,7 @@ pub data Mistake { column: Int, message: Text }
 
 pub fn parse(text: Str) -> Pattern fails Mistake {
   var input = scan.new(text)
-  root = parse_sequence(edit input, 0)
+  root = parse_layers(edit input, :subdivide, 0)
   if not input.is_at_end() { fail mistake(input, "this bracket was never opened") }
 
   Pattern(root) catch excess { fail Mistake { column: 1, message: describe(excess) } }
@@ -34,29 +34,56 @@ fn mistake_at(input: Scanner, offset: Size, message: Str) -> Mistake {
   Mistake { column: scan.position(input.text, offset).column, message }
 }
 
-// Reads one or more steps. `depth` is the number of brackets that are open.
-fn parse_sequence(edit input: Scanner, depth: Int) -> Node fails Mistake {
+// What a pair of brackets does with the steps between them.
+type Grouping = subdivide | alternate
+
+// Reads runs of steps, with commas between them. `depth` is the number of brackets that are open.
+fn parse_layers(edit input: Scanner, grouping: Grouping, depth: Int) -> Node fails Mistake {
+  var layers: List<Node> = [parse_steps(edit input, grouping, depth)]
+  while input.eat_token(",") { layers.push(parse_steps(edit input, grouping, depth)) }
+
+  if layers.size == 1 { layers.remove(0) } else { :layers(layers) }
+}
+
+fn parse_steps(edit input: Scanner, grouping: Grouping, depth: Int) -> Node fails Mistake {
   var steps: List<Node> = [parse_step(edit input, depth)]
-  while input.skip_to_token() is some(next) and next is not ']' {
+  while input.skip_to_token() is some(next) and next is not ']' | '>' | ',' {
     steps.push(parse_step(edit input, depth))
   }
 
-  if steps.size == 1 { steps.remove(0) } else { :sequence(steps) }
+  if steps.size == 1 { return steps.remove(0) }
+  match grouping {
+    :subdivide => :sequence(steps)
+    :alternate => :alternation(steps)
+  }
 }
 
+// Reads a sound, a rest or a group, and any operators that follow it.
 fn parse_step(edit input: Scanner, depth: Int) -> Node fails Mistake {
-  if input.skip_to_token() is some('[') and depth == max_nesting {
+  var step = parse_atom(edit input, depth)
+  while input.eat_token("*") {
+    step = :repeat(step, parse_number(edit input, 1, pattern.max_steps))
+  }
+
+  step
+}
+
+fn parse_atom(edit input: Scanner, depth: Int) -> Node fails Mistake {
+  if input.skip_to_token() is some('[' | '<') and depth == max_nesting {
     fail mistake(input, "brackets can be nested {max_nesting} deep at most")
   }
 
   if input.eat("~") { return :rest }
-  if input.eat("[") {
-    group = parse_sequence(edit input, depth + 1)
-    expect_symbol(edit input, "]")
-    return group
-  }
-
+  if input.eat("[") { return parse_group(edit input, :subdivide, "]", depth + 1) }
+  if input.eat("<") { return parse_group(edit input, :alternate, ">", depth + 1) }
   parse_sound(edit input)
+}
+
+fn parse_group(edit input: Scanner, grouping: Grouping, closer: Str, depth: Int) -> Node
+    fails Mistake {
+  group = parse_layers(edit input, grouping, depth)
+  expect_symbol(edit input, closer)
+  group
 }
 
 fn parse_sound(edit input: Scanner) -> Node fails Mistake {
@@ -73,6 +100,17 @@ fn parse_sound(edit input: Scanner) -> Node fails Mistake {
   }
 
   :sound(word)
+}
+
+// This reads a whole word, or `bd*2.5` would pass for `bd*2` and a sound called `.5`.
+fn parse_number(edit input: Scanner, low: Int, high: Int) -> Int fails Mistake {
+  _ = input.skip_to_token()
+  start = input.offset()
+  if input.eat_while(word_bytes).parse_digits(10) is some(number) and low <= number <= high {
+    return number
+  }
+
+  fail mistake_at(input, start, "expected a whole number from {low} to {high}")
 }
 
 fn expect_symbol(edit input: Scanner, symbol: Str) fails Mistake {

@@ -4,10 +4,15 @@ import ./fraction { Bar, Denominator, Fraction }
 // The most notes, rests and groups that a bar can have. This bounds the work of playing one.
 pub const max_steps = 10_000
 
+pub type Count = Int where 1 <= it <= max_steps
+
 pub type Node =
   | rest
   | sound(Text)
-  | sequence(List<Node>)  // The nodes share the slot equally.
+  | sequence(List<Node>)     // The nodes share the slot equally.
+  | alternation(List<Node>)  // The nodes take turns, one each time that the slot is played.
+  | layers(List<Node>)       // The nodes all play at once.
+  | repeat(Node, times: Count)
 
 // A tree that's known to be within the limits, in every bar.
 pub type Pattern { root: Node }
@@ -35,6 +40,18 @@ fn measure(node: Node) -> Extent fails Excess {
       inner = nodes.map(each => measure(each))
       (inner.sum(each => each.steps), nodes.size * finest(inner))
     }
+    :alternation(nodes) => {
+      inner = nodes.map(each => measure(each))
+      (inner.map(each => each.steps).max() else 0, finest(inner))
+    }
+    :layers(nodes) => {
+      inner = nodes.map(each => measure(each))
+      (inner.sum(each => each.steps), finest(inner))
+    }
+    :repeat(repeated, times) => {
+      inner = measure(repeated)
+      (times * inner.steps, times * inner.parts)
+    }
   }
 
   if inner_steps >= max_steps { fail Excess.too_many_steps }
@@ -60,20 +77,32 @@ fn Slot.note(self, sound: Str) -> Note {
   }
 }
 
-fn play(node: Node, slot: Slot, edit notes: List<Note>) {
+// `turn` is how many times the node would have been played before, had the pattern been playing
+// since bar 0. It comes from the bar's number alone, so no bar depends on how earlier ones were
+// sent.
+fn play(node: Node, slot: Slot, turn: Int, edit notes: List<Note>) {
   match node {
     :rest => {}
     :sound(sound) => notes.push(slot.note(sound))
-    :sequence(nodes) => for i, each in nodes { play(each, slot.part(i, nodes.size), edit notes) }
+    :sequence(nodes) => for i, each in nodes {
+      play(each, slot.part(i, nodes.size), turn, edit notes)
+    }
+    :alternation(nodes) => play(nodes[turn % nodes.size], slot, turn / nodes.size, edit notes)
+    :layers(nodes) => for each in nodes { play(each, slot, turn, edit notes) }
+    :repeat(repeated, times) => for i in 0..times {
+      play(repeated, slot.part(i, times), turn * times + i, edit notes)
+    }
   }
 }
 
-// Returns a bar's notes, in the order that they start.
+// Returns a bar's notes, in the order that they start. Those that start together are in the order
+// that they were written.
 pub fn Pattern.notes_in(self, bar: Bar) -> List<Note> {
   require bar < fraction.max_bar
 
   var notes = List<Note>()
-  play(@root, Slot { index: bar, per_bar: 1 }, edit notes)
+  play(@root, Slot { index: bar, per_bar: 1 }, bar, edit notes)
+  notes.sort_with((a, b) => a.start.is_before(b.start))
   notes
 }
 
