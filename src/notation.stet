@@ -1,7 +1,7 @@
 // Reads the patterns that performers type. README.md describes the notation.
 import scan { Scanner }
 import ./fraction
-import ./pattern { Excess, Node, Pattern }
+import ./pattern { Beats, Excess, Node, Pattern }
 
 const max_nesting = 32
 const max_sound_size = 32
@@ -61,11 +61,25 @@ fn parse_steps(edit input: Scanner, grouping: Grouping, depth: Int) -> Node fail
 // Reads a sound, a rest or a group, and any operators that follow it.
 fn parse_step(edit input: Scanner, depth: Int) -> Node fails Mistake {
   var step = parse_atom(edit input, depth)
-  while input.eat_token("*") {
-    step = :repeat(step, parse_number(edit input, 1, pattern.max_steps))
+  loop {
+    if input.eat_token("*") {
+      step = :repeat(step, parse_number(edit input, 1, pattern.max_steps))
+    } else if input.eat_token("(") {
+      step = :spread(step, parse_beats(edit input))
+    } else {
+      return step
+    }
   }
+}
 
-  step
+// Reads what follows the opening parenthesis of `(beats,slots)` or `(beats,slots,rotation)`.
+fn parse_beats(edit input: Scanner) -> Beats fails Mistake {
+  count = parse_number(edit input, 0, pattern.max_steps)
+  expect_symbol(edit input, ",")
+  slots = parse_number(edit input, max(count, 1), pattern.max_steps)
+  rotation = if input.eat_token(",") { parse_number(edit input, 0, pattern.max_steps) } else { 0 }
+  expect_symbol(edit input, ")")
+  Beats { count, slots, rotation }
 }
 
 fn parse_atom(edit input: Scanner, depth: Int) -> Node fails Mistake {

@@ -40,9 +40,25 @@ test "each repeat is a turn of its own" {
   expect sounds_of("<a b c>*2", 3) == "a b | c a | b c"
 }
 
+test "beats are spread evenly, and can be rotated" {
+  expect bar_of("a(3,8)") == "a 0 1/8, a 3/8 1/8, a 3/4 1/8"
+  expect bar_of("a(3, 8, 2)") == "a 1/8 1/8, a 1/2 1/8, a 3/4 1/8"
+  expect bar_of("a(3,8,10)") == bar_of("a(3,8,2)")
+  expect bar_of("a(0,4) b(2,2)") == "b 1/2 1/4, b 3/4 1/4"
+  expect bar_of("[a b](1,2)*2") == "a 0 1/8, b 1/8 1/8, a 1/2 1/8, b 5/8 1/8"
+  expect sounds_of("<a b>(2,5)", 2) == "a a | b b"
+}
+
 test "a bar that would take too long to play is refused, even if it's silent or late" {
   expect parse("a*9999").notes_in(0).size == 9999
-  text = each("a*10000", "[~*100]*100", "<a a a b*9999>", "a*5000, b*5000", "a" + "*9999".repeat(9))
+  text = each(
+    "a*10000",
+    "[~*100]*100",
+    "a(0,5000)*2",
+    "<a a a b*9999>",
+    "a*5000, b*5000",
+    "a" + "*9999".repeat(9),
+  )
   expect mistake_in(text) == "1 a bar can have 10000 steps at most"
 }
 
@@ -56,6 +72,10 @@ test "a mistake is reported with its column" {
   expect mistake_in("a,") == "3 expected a sound, a rest or a group"
   expect mistake_in("a*0") == "3 expected a whole number from 1 to 10000"
   expect mistake_in("a*2.5") == "3 expected a whole number from 1 to 10000"
+  expect mistake_in("a(5,4)") == "5 expected a whole number from 5 to 10000"
+  expect mistake_in("a(0,0)") == "5 expected a whole number from 1 to 10000"
+  expect mistake_in("a(3)") == "4 expected ,"
+  expect mistake_in("a(3,8") == "6 expected )"
   expect mistake_in("a b] c") == "4 this bracket was never opened"
   expect mistake_in("a {"b".repeat(33)}") == "3 a sound can have 32 characters at most"
 }

@@ -1,4 +1,5 @@
 // What a pattern means: the notes that it has in each bar.
+import ./euclid
 import ./fraction { Bar, Denominator, Fraction }
 
 // The most notes, rests and groups that a bar can have. This bounds the work of playing one.
@@ -13,6 +14,11 @@ pub type Node =
   | alternation(List<Node>)  // The nodes take turns, one each time that the slot is played.
   | layers(List<Node>)       // The nodes all play at once.
   | repeat(Node, times: Count)
+  | spread(Node, Beats)  // The node is played on each of the beats.
+
+// Beats that are spread evenly over some slots, and then moved earlier by `rotation` slots.
+pub data Beats { count: Int, slots: Count, rotation: Int }
+  where 0 <= count <= slots and 0 <= rotation <= max_steps
 
 // A tree that's known to be within the limits, in every bar.
 pub type Pattern { root: Node }
@@ -51,6 +57,11 @@ fn measure(node: Node) -> Extent fails Excess {
     :repeat(repeated, times) => {
       inner = measure(repeated)
       (times * inner.steps, times * inner.parts)
+    }
+    :spread(played, beats) => {
+      inner = measure(played)
+      rests = beats.slots - beats.count
+      (beats.count * inner.steps + rests, beats.slots * inner.parts)
     }
   }
 
@@ -91,6 +102,14 @@ fn play(node: Node, slot: Slot, turn: Int, edit notes: List<Note>) {
     :layers(nodes) => for each in nodes { play(each, slot, turn, edit notes) }
     :repeat(repeated, times) => for i in 0..times {
       play(repeated, slot.part(i, times), turn * times + i, edit notes)
+    }
+    :spread(played, beats) => {
+      has_beat = euclid.rhythm(beats.count, beats.slots)
+      for i in 0..beats.slots {
+        if has_beat[(i + beats.rotation) % beats.slots] {
+          play(played, slot.part(i, beats.slots), turn, edit notes)
+        }
+      }
     }
   }
 }
