@@ -9,6 +9,7 @@ pub type Refusal =
   | not_open(Name)
   | not_yours(Name)
   | too_many_voices
+  | too_many_edits
   | too_much_credit
   | time_out_of_range
 
@@ -22,6 +23,7 @@ pub fn Refusal.describe(self) -> Text {
     :not_open(voice) => "not-open {voice} has no player"
     :not_yours(voice) => "not-yours {voice} belongs to another player"
     :too_many_voices => "limit too many voices are open"
+    :too_many_edits => "limit too many edits are waiting for one voice"
     :too_much_credit => "limit that's too much credit for one call"
     :time_out_of_range => "limit the stream would end up too late, or at too fine a fraction"
   }

@@ -1,3 +1,5 @@
+import ./notation
+
 fn time(text: Str) -> Fraction {
   fraction.parse(text) else panic("a test's fraction is valid")
 }
@@ -26,4 +28,53 @@ test "a stream can reach the end of time, but not pass it" {
   expect voice.spend("3/2") fails :time_out_of_range
   expect voice.spend("1") == ["999999999 to 1000000000"]
   expect voice.spend("0") == []
+}
+
+fn Voice.set(edit self, call: CallId, bar: Bar, text: Str) -> List<CallId> {
+  @schedule(Edit { call, bar, pattern: Frozen.of(notation.parse(text)) })
+}
+
+// Grants credit, and returns the sounds that it pays for, and a mark where a call takes effect.
+fn Voice.listen(edit self, credit: Str) -> Text {
+  @grant(time(credit))
+  var heard = List<Text>()
+  while @advance() is some(stretch) {
+    if stretch.started is some(call) { heard.push("({call})") }
+    for note in stretch.notes() { heard.push(note.sound) }
+  }
+
+  heard.join(" ")
+}
+
+test "a note is sent once, with the stretch that it starts in" {
+  var voice = Voice(0)
+  expect voice.set(1, 0, "a b c") == []
+  expect voice.listen("1/3") == "(1) a"
+  expect voice.listen("1/1000") == "b"
+  expect voice.listen("1/1000") == ""
+  expect voice.listen("1") == "c a b"
+}
+
+test "an edit lets the bar that has begun finish, and takes effect only when its own begins" {
+  var voice = Voice(0)
+  expect voice.set(1, 0, "a b") == []
+  expect voice.listen("1/4") == "(1) a"
+  expect voice.set(2, voice.next_bar(), "x y") == []
+  expect voice.listen("3/4") == "b"
+  expect voice.listen("0") == ""
+  expect voice.listen("1/4") == "(2) x"
+}
+
+test "an edit replaces those that wait for its bar or a later one, and keeps the rest" {
+  var voice = Voice(0)
+  for call, text in ["a", "b", "c"] { expect voice.set(call, call + 1, text) == [] }
+  expect voice.set(3, 2, "d") == [1, 2]
+  expect voice.listen("5") == "(0) a (3) d d d"
+}
+
+test "only so many edits can wait, but one for the next bar always has room" {
+  var voice = Voice(0)
+  for bar in 0..16 { expect voice.set(bar, bar, "a") == [] }
+  expect voice.set(16, 16, "b") fails Refusal.too_many_edits
+  expect voice.set(17, 0, "c").size == 16
 }
