@@ -1,25 +1,35 @@
 // The state that all connections share. A change runs on a draft, so if it fails or panics, the
 // state stays as it was and the other connections carry on.
-import shared_state { SharedState, Table, Visitor }
+import shared_state { SharedState, Table, Tx, Visitor }
+import ./calls { Call, Calls, ClientId }
 import ./fraction { Bar, Fraction }
 import ./name { Name }
+import ./pattern { Pattern }
 import ./refusal { Refusal }
-import ./voice { Stretch, Voice }
+import ./voice { Edit, Stretch, Voice }
 
 pub const max_voices = 4096
 pub const max_voices_per_player = 256
 pub const max_bars_per_grant = 1024
 
-pub type ClientId = Int
+// A pattern, and the voice that is to play it.
+pub data Part { voice: Name, pattern: Frozen<Pattern> }
 
 // An open voice, and the client that opened it.
 data Stream { player: ClientId, voice: Voice }
 
 pub shared port Stage = SharedState<Ensemble>
 
-pub type Ensemble { streams: Table<Name, Stream> = Table(), last_client: ClientId = 0 }
+pub type Ensemble {
+  streams: Table<Name, Stream> = Table(),
+  calls: Calls = Calls(),
+  last_client: ClientId = 0,
+}
 
-fn Ensemble.visit_tables(edit self, edit visitor: Visitor) { @streams.visit(edit visitor) }
+fn Ensemble.visit_tables(edit self, edit visitor: Visitor) {
+  @streams.visit(edit visitor)
+  @calls.visit_tables(edit visitor)
+}
 
 pub fn new() -> SharedState<Ensemble> { shared_state.new(Ensemble {}, Ensemble.visit_tables) }
 
@@ -27,11 +37,13 @@ pub fn new() -> SharedState<Ensemble> { shared_state.new(Ensemble {}, Ensemble.v
 
 pub fn Ensemble.join(edit self) -> ClientId {
   @last_client += 1
+  @calls.add_caller(@last_client)
   @last_client
 }
 
-pub fn Ensemble.leave(edit self, client: ClientId) {
-  @streams.retain((_, stream) => stream.player != client)
+pub fn Ensemble.leave(edit self, edit tx: Tx, client: ClientId) {
+  @calls.remove_caller(client)
+  for name in @streams.keys_where((_, stream) => stream.player == client) { @remove(edit tx, name) }
 }
 
 // ## Streams
@@ -50,8 +62,16 @@ pub fn Ensemble.open(edit self, player: ClientId, name: Name, first_bar: Bar?) -
   bar
 }
 
-pub fn Ensemble.close(edit self, player: ClientId, name: Name) {
+pub fn Ensemble.close(edit self, edit tx: Tx, player: ClientId, name: Name) {
   @check_player(player, name)
+  @remove(edit tx, name)
+}
+
+fn Ensemble.remove(edit self, edit tx: Tx, name: Name) {
+  for change in @streams.at(name).voice.waiting {
+    @calls.settle(edit tx, change.call, name, :closed)
+  }
+
   @streams.remove(name)
 }
 
@@ -66,9 +86,11 @@ pub fn Ensemble.grant(edit self, player: ClientId, name: Name, credit: Fraction)
 }
 
 // Returns the next stretch that the voice has credit for, which counts as sent from now on.
-pub fn Ensemble.advance(edit self, player: ClientId, name: Name) -> Stretch? {
+pub fn Ensemble.advance(edit self, edit tx: Tx, player: ClientId, name: Name) -> Stretch? {
   @check_player(player, name)
-  @streams.at_to_edit(name).voice.advance()
+  stretch = try @streams.at_to_edit(name).voice.advance()
+  if stretch.started is some(call) { @calls.settle(edit tx, call, name, :playing) }
+  stretch
 }
 
 fn Ensemble.check_player(self, client: ClientId, name: Name) {
@@ -79,4 +101,32 @@ fn Ensemble.check_player(self, client: ClientId, name: Name) {
 // Returns the first bar that none of these open voices has begun.
 fn Ensemble.next_bar_of(self, names: [Name]) -> Bar {
   names.map(name => @streams.at(name).voice.next_bar()).max() else 0
+}
+
+// ## Edits
+
+// Has each voice switch to its part at the first bar that none of them has begun, and returns that
+// bar. If this fails partway, the draft is dropped, and so no voice switches.
+pub fn Ensemble.set(edit self, edit tx: Tx, caller: ClientId, tag: Name, parts: [Part]) -> Bar {
+  names = parts.map(part => part.voice)
+  for i, name in names {
+    if not @streams.has(name) { fail Refusal.not_open(name) }
+    if names[..i].has(name) { fail Refusal.named_twice(name) }
+  }
+
+  bar = @next_bar_of(names)
+  call = @calls.begin(caller, tag, bar, names)
+  for part in parts {
+    replaced =
+      @streams.at_to_edit(part.voice).voice.schedule(Edit { call, bar, pattern: part.pattern })
+    for earlier in replaced { @calls.settle(edit tx, earlier, part.voice, :replaced) }
+  }
+
+  bar
+}
+
+pub fn Ensemble.has_finished_call(self, client: ClientId) -> Bool { @calls.has_finished(client) }
+
+pub fn Ensemble.take_finished_call(edit self, client: ClientId) -> Call? {
+  @calls.take_finished(client)
 }

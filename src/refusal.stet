@@ -8,6 +8,7 @@ pub type Refusal =
   | already_open(Name)
   | not_open(Name)
   | not_yours(Name)
+  | named_twice(Name)
   | too_many_voices
   | too_many_edits
   | too_much_credit
@@ -22,6 +23,7 @@ pub fn Refusal.describe(self) -> Text {
     :already_open(voice) => "already-open {voice} has a player"
     :not_open(voice) => "not-open {voice} has no player"
     :not_yours(voice) => "not-yours {voice} belongs to another player"
+    :named_twice(voice) => "syntax {voice} is named twice"
     :too_many_voices => "limit too many voices are open"
     :too_many_edits => "limit too many edits are waiting for one voice"
     :too_much_credit => "limit that's too much credit for one call"

@@ -3,7 +3,8 @@ import net
 import shared_state
 import tasks
 import server/listener
-import ./ensemble { ClientId, Stage }
+import ./calls { ClientId }
+import ./ensemble { Stage }
 import ./name { Name }
 import ./protocol { Command }
 import ./refusal { Refusal }
@@ -24,7 +25,7 @@ pub const options: listener.Options = listener.Options {
 unique type Client { id: ClientId } cleanup leave(id)
 
 fn leave(client: ClientId) {
-  shared_state.change(Stage, (stage, _) => stage.leave(client))
+  shared_state.change(Stage, (stage, tx) => stage.leave(edit tx, client))
 }
 
 pub fn handle_connection(edit connection: listener.Connection) {
@@ -71,7 +72,7 @@ fn run(edit connection: listener.Connection, client: ClientId, tag: Str, command
       connection.send("{tag} OK {end}\n")
     }
     :close(voice) => {
-      shared_state.change(Stage, (stage, _) => stage.close(client, voice))
+      shared_state.change(Stage, (stage, tx) => stage.close(edit tx, client, voice))
       connection.send("{tag} OK\n")
     }
   }
@@ -80,7 +81,8 @@ fn run(edit connection: listener.Connection, client: ClientId, tag: Str, command
 // Spends all of a voice's credit. It goes a bar at a time, so that other clients get their turn
 // during a long grant.
 fn stream(client: ClientId, voice: Name) {
-  while shared_state.change(Stage, (stage, _) => stage.advance(client, voice)) is not none {
+  while shared_state.change(Stage, (stage, tx) => stage.advance(edit tx, client, voice))
+      is not none {
     if not tasks.yield_now() { fail listener.EndReason.aborted }
   }
 }

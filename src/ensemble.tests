@@ -1,0 +1,61 @@
+import ./notation
+
+// An ensemble with one client, which has opened drums and bass.
+type Rehearsal { stage: Ensemble, tx: Tx, client: ClientId }
+
+fn Rehearsal.new(drums_from: Bar, bass_from: Bar) -> Rehearsal {
+  var stage = Ensemble {}
+  client = stage.join()
+  _ = stage.open(client, "drums", drums_from)
+  _ = stage.open(client, "bass", bass_from)
+  Rehearsal { stage, tx: Tx.for_test(), client }
+}
+
+fn Rehearsal.set(edit self, tag: Name, voices: [Name]) -> Bar {
+  parts = voices.map(voice => Part { voice, pattern: Frozen.of(notation.parse("a")) })
+  @stage.set(edit @tx, @client, tag, parts)
+}
+
+fn Rehearsal.play(edit self, voice: Name, bars: Bar) {
+  _ = @stage.grant(@client, voice, fraction.bars(bars))
+  while @stage.advance(edit @tx, @client, voice) is not none {}
+}
+
+// Takes the finished calls, and lists each one's tag and outcomes.
+fn Rehearsal.finished(edit self) -> List<Text> {
+  var found = List<Text>()
+  while @stage.take_finished_call(@client) is some(call) {
+    found.push("{call.tag} {call.outcomes.map((_, outcome) => outcome.name).join(" ")}")
+  }
+
+  found
+}
+
+test "a call waits for the voice that's furthest ahead, and finishes when the last one gets there" {
+  var rehearsal = Rehearsal(3, 1)
+  expect rehearsal.set("both", ["drums", "bass"]) == 3
+  rehearsal.play("drums", 1)
+  rehearsal.play("bass", 2)
+  expect rehearsal.finished() == []
+  rehearsal.play("bass", 1)
+  expect rehearsal.finished() == ["both playing playing"]
+}
+
+test "a call finishes even if its edits are replaced or their voices are closed" {
+  var rehearsal = Rehearsal(0, 0)
+  expect rehearsal.set("first", ["drums", "bass"]) == 0
+  expect rehearsal.set("second", ["drums"]) == 0
+  expect rehearsal.finished() == []
+  rehearsal.play("bass", 1)
+  expect rehearsal.finished() == ["first replaced playing"]
+  rehearsal.stage.close(edit rehearsal.tx, rehearsal.client, "drums")
+  expect rehearsal.finished() == ["second closed"]
+}
+
+test "nothing is left behind by a client that leaves with calls unfinished" {
+  var rehearsal = Rehearsal(3, 1)
+  expect rehearsal.set("one", ["bass"]) == 1
+  expect rehearsal.set("both", ["drums", "bass"]) == 3
+  rehearsal.stage.leave(edit rehearsal.tx, rehearsal.client)
+  expect rehearsal.stage.streams.is_empty() and rehearsal.stage.calls.is_empty()
+}
