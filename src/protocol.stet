@@ -1,12 +1,20 @@
-// Reads a request's line, which is a tag, a command and its arguments.
+// The lines on the wire. A request is a tag, a command and its arguments, and each line of its
+// reply begins with the same tag.
+import ./calls { Call }
+import ./ensemble { Part }
 import ./fraction { Bar, Fraction }
 import ./name { Name }
+import ./notation
+import ./pattern { Note }
 import ./refusal { Refusal }
+
+const set_usage = "SET voice = pattern, with a semicolon before each further voice"
 
 pub type Command =
   | open(voice: Name, first_bar: Bar?)
   | credit(voice: Name, amount: Fraction)
   | close(voice: Name)
+  | set(parts: List<Part>)
 
 // Returns the word that the line begins with, if that's a valid tag.
 pub fn tag_of(line: Str) -> Name? { Name.of(try line.words().first()) }
@@ -27,6 +35,7 @@ pub fn parse_command(line: Str) -> Command fails Refusal {
     "OPEN" => parse_open(arguments) else fail Refusal.usage("OPEN voice [bar]")
     "CREDIT" => parse_credit(arguments) else fail Refusal.usage("CREDIT voice bars, such as 1/4")
     "CLOSE" => parse_close(arguments) else fail Refusal.usage("CLOSE voice")
+    "SET" => :set(without_first_word(without_first_word(line)).split(';').map(parse_part))
     else => fail Refusal.unknown_command
   }
 }
@@ -47,4 +56,35 @@ fn parse_credit(arguments: [Str]) -> Command? {
 fn parse_close(arguments: [Str]) -> Command? {
   [voice] = arguments else return none
   :close(try Name.of(voice))
+}
+
+fn without_first_word(text: Str) -> Str {
+  text.trim_start().trim_prefix(text.words().first() else "")
+}
+
+fn parse_part(text: Str) -> Part fails Refusal {
+  (before, after) = text.cut('=')
+  voice = Name.of(before.trim()) else fail Refusal.usage(set_usage)
+  source = after else fail Refusal.usage(set_usage)
+  parsed = notation.parse(source.trim()) catch mistake { fail Refusal.bad_pattern(voice, mistake) }
+  Part { voice, pattern: Frozen.of(parsed) }
+}
+
+// ## Replies
+
+pub fn note_lines(tag: Str, voice: Name, notes: [Note]) -> Text {
+  var lines = ""
+  for note in notes {
+    lines.add("{tag} NOTE {voice} {note.start} {note.length} {note.sound}\n")
+  }
+
+  lines
+}
+
+// The last line of a SET's reply.
+pub fn finished_line(call: Call) -> Text {
+  if call.outcomes.all((_, outcome) => outcome is :playing) { return "{call.tag} OK {call.bar}\n" }
+
+  outcomes = call.outcomes.map((voice, outcome) => "{voice}={outcome.name}")
+  "{call.tag} MISSED {call.bar} {outcomes.join(" ")}\n"
 }

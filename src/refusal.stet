@@ -1,9 +1,11 @@
 // The reasons for an ERR reply. A call that's refused changes nothing.
 import ./name { Name }
+import ./notation { Mistake }
 
 pub type Refusal =
   | unknown_command
   | usage(Text)
+  | bad_pattern(voice: Name, mistake: Mistake)
   | line_too_long
   | already_open(Name)
   | not_open(Name)
@@ -13,12 +15,14 @@ pub type Refusal =
   | too_many_edits
   | too_much_credit
   | time_out_of_range
+  | out_of_memory
 
 // Returns a code for programs, followed by an explanation for people.
 pub fn Refusal.describe(self) -> Text {
   match self {
     :unknown_command => "syntax expected a tag and a command, as in: 1 OPEN drums"
     :usage(usage) => "syntax expected {usage}"
+    :bad_pattern(voice, mistake) => "pattern {voice} {mistake.column} {mistake.message}"
     :line_too_long => "limit the line is too long"
     :already_open(voice) => "already-open {voice} has a player"
     :not_open(voice) => "not-open {voice} has no player"
@@ -28,5 +32,6 @@ pub fn Refusal.describe(self) -> Text {
     :too_many_edits => "limit too many edits are waiting for one voice"
     :too_much_credit => "limit that's too much credit for one call"
     :time_out_of_range => "limit the stream would end up too late, or at too fine a fraction"
+    :out_of_memory => "limit the server has no room for more patterns"
   }
 }

@@ -2,6 +2,7 @@
 import net
 import shared_state
 import tasks
+import server/config
 import server/listener
 import ./calls { ClientId }
 import ./ensemble { Stage }
@@ -9,7 +10,7 @@ import ./name { Name }
 import ./protocol { Command }
 import ./refusal { Refusal }
 
-const max_line_size = 4096
+const max_line_size = 8192
 
 // The tag of a line that doesn't answer any call.
 const no_tag = "*"
@@ -42,13 +43,29 @@ pub fn handle_connection(edit connection: listener.Connection) {
   connection.idle_timeout = forever  // Performers pause to listen. TCP keepalive drops a dead one.
   answer(edit connection, client.id, first_line)
   loop {
+    send_finished_calls(edit connection, client.id)
     connection.mark_idle()
-    line = connection.read_line(max_line_size) catch :too_long {
+    line = next_line(edit connection, client.id) catch :too_long {
       refuse_long_line(edit connection)
       continue
     }
 
-    answer(edit connection, client.id, line.utf8_lossy())
+    if line is some(bytes) { answer(edit connection, client.id, bytes.utf8_lossy()) }
+  }
+}
+
+// Returns none if one of the client's calls finishes before a line arrives.
+fn next_line(edit connection: listener.Connection, client: ClientId) -> List<u8>? {
+  connection.read_line_or(max_line_size, calls.notify_for(client), () => has_finished_call(client))
+}
+
+fn has_finished_call(client: ClientId) -> Bool {
+  shared_state.read(Stage, stage => stage.has_finished_call(client))
+}
+
+fn send_finished_calls(edit connection: listener.Connection, client: ClientId) {
+  while shared_state.change(Stage, (stage, _) => stage.take_finished_call(client)) is some(call) {
+    connection.send(protocol.finished_line(call))
   }
 }
 
@@ -60,7 +77,7 @@ fn answer(edit connection: listener.Connection, client: ClientId, line: Str) {
   }
 }
 
-fn run(edit connection: listener.Connection, client: ClientId, tag: Str, command: Command) {
+fn run(edit connection: listener.Connection, client: ClientId, tag: Name, command: Command) {
   match command {
     :open(voice, first_bar) => {
       bar = shared_state.change(Stage, (stage, _) => stage.open(client, voice, first_bar))
@@ -68,21 +85,31 @@ fn run(edit connection: listener.Connection, client: ClientId, tag: Str, command
     }
     :credit(voice, amount) => {
       end = shared_state.change(Stage, (stage, _) => stage.grant(client, voice, amount))
-      stream(client, voice)
+      stream(edit connection, client, tag, voice)
       connection.send("{tag} OK {end}\n")
     }
     :close(voice) => {
       shared_state.change(Stage, (stage, tx) => stage.close(edit tx, client, voice))
       connection.send("{tag} OK\n")
     }
+    :set(parts) => {
+      if not config.has_memory_for_growth() { fail Refusal.out_of_memory }
+      bar = shared_state.change(Stage, (stage, tx) => stage.set(edit tx, client, tag, parts))
+
+      // The call finishes later. Meanwhile this client may be the one that has to grant credit.
+      connection.send("{tag} WAIT {bar}\n")
+    }
   }
 }
 
-// Spends all of a voice's credit. It goes a bar at a time, so that other clients get their turn
-// during a long grant.
-fn stream(client: ClientId, voice: Name) {
-  while shared_state.change(Stage, (stage, tx) => stage.advance(edit tx, client, voice))
-      is not none {
+// Spends all of a voice's credit. It goes a bar at a time, so that a long grant holds only one
+// bar's notes, and an edit can still reach the bars that it hasn't sent.
+fn stream(edit connection: listener.Connection, client: ClientId, tag: Name, voice: Name) {
+  loop {
+    stretch =
+      shared_state.change(Stage, (stage, tx) => stage.advance(edit tx, client, voice)) else return
+    connection.send(protocol.note_lines(tag, voice, stretch.notes()))
+    send_finished_calls(edit connection, client)
     if not tasks.yield_now() { fail listener.EndReason.aborted }
   }
 }
