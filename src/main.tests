@@ -155,6 +155,78 @@ test "a performer is told if an edit never plays, and can leave without undoing 
   })
 }
 
+// ## Several clients at once
+
+// Returns the sounds in a reply's NOTE lines.
+fn sounds_in(lines: [Text]) -> List<Text> {
+  lines.filter_map(line => match line.words().list() {
+    [_, "NOTE", _, _, _, sound] => copy sound
+    else => none
+  })
+}
+
+test "voices switch at the bar that the caller is told, whatever is granted meanwhile"
+    with scenarios {
+  with_server(() => {
+    _ = send("drummer", "1 OPEN drums 0")
+    _ = send("bassist", "1 OPEN bass 0")
+    _ = send("ann", "1 SET drums = old*2; bass = old*2")
+    _ = send("drummer", "2 CREDIT drums 1/4")
+    _ = send("bassist", "2 CREDIT bass 1/4")
+    _ = receive("ann")
+
+    calls = [
+      ("drummer", "3 CREDIT drums 1\n4 CREDIT drums 1"),
+      ("bassist", "3 CREDIT bass 1/2\n4 CREDIT bass 3/2"),
+      ("ann", "2 SET drums = new*2; bass = new*2"),
+    ]
+    replies = simulate(only: [], () => tasks.map(calls, ((client, lines)) => send(client, lines)))
+    drums = replies[0] + send("drummer", "5 CREDIT drums 7/4")
+    bass = replies[1] + send("bassist", "5 CREDIT bass 7/4")
+
+    // These are the notes of bars 0 to 3, apart from the first.
+    bar = replies[2][0].trim_prefix("2 WAIT ").to_int() else panic("the edit was refused")
+    expected = List<Text>.filled_by(7, i => if (i + 1) / 2 < bar { "old" } else { "new" })
+    expect sounds_in(drums) == expected and sounds_in(bass) == expected
+    expect replies[2] + receive("ann") == ["2 WAIT {bar}", "2 OK {bar}"]
+  })
+}
+
+test "of the edits that are made at once, one plays in every voice, and the rest miss"
+    with scenarios {
+  with_server(() => {
+    _ = send("player", "1 OPEN drums\n2 OPEN bass")
+    early = simulate(only: [], () => {
+      tasks.map_index(3, i => send("performer-{i}", "1 SET drums = {i}; bass = {i}"))
+    })
+
+    heard = sounds_in(send("player", "3 CREDIT drums 1\n4 CREDIT bass 1"))
+    expect heard.size == 2 and heard[0] == heard[1]
+    for i, lines in early {
+      last = if heard[0] == "{i}" { "1 OK 0" } else { "1 MISSED 0 drums=replaced bass=replaced" }
+      expect lines + receive("performer-{i}") == ["1 WAIT 0", last]
+    }
+  })
+}
+
+test "a player that stops reading holds up nobody, and its unsent bars can be edited"
+    with scenarios {
+  with_server(() => {
+    _ = send("slow", "1 OPEN drums\n2 SET drums = bd*500")
+    _ = write_bytes("slow", "3 CREDIT drums 1000\n", 0s)
+    wait(1s)
+
+    expect send("ann", "1 OPEN bass 0\n2 SET bass = c2\n3 CREDIT bass 1")
+      == ["1 OK 0", "2 WAIT 0", "3 NOTE bass 0 1 c2", "2 OK 0", "3 OK 1"]
+    reply = send("ann", "4 SET drums = ~")
+    bar = reply[0].trim_prefix("4 WAIT ").to_int() else panic("the edit was refused")
+    expect 0 < bar < 100
+
+    wait(2m)
+    expect receive("ann") == ["4 MISSED {bar} drums=closed"]
+  })
+}
+
 // ## Connections
 
 test "a client that doesn't begin with a command is disconnected" with scenarios {
