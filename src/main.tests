@@ -2,6 +2,7 @@
 // race can be repeated.
 import tasks
 import server/scenarios { checkpoint, close, send_sigterm, wait, write_bytes }
+import ./model { Action, Client, Instrument, Model }
 
 fn with_server(scenario: fn()) {
   scenarios.run(main, settings: ["--listen", "127.0.0.1:8090"], scenario)
@@ -224,6 +225,60 @@ test "a player that stops reading holds up nobody, and its unsent bars can be ed
 
     wait(2m)
     expect receive("ann") == ["4 MISSED {bar} drums=closed"]
+  })
+}
+
+// ## Against a model
+
+// Returns the client that acted, and the lines that it got.
+fn perform(tag: Int, action: Action) -> (Client, List<Text>) {
+  (client, request) = match action {
+    :open(client, voice, none) => (client, "OPEN {voice.name}")
+    :open(client, voice, some(bar)) => (client, "OPEN {voice.name} {bar}")
+    :credit(client, voice, twelfths) => (client, "CREDIT {voice.name} {twelfths}/12")
+    :set(client, voice, beats) => (client, "SET {voice.name} = {tag}*{beats}")
+    :set_two(client, first, second, beats) =>
+      (client, "SET {first.name} = {tag}*{beats}; {second.name} = {tag}*{beats}")
+    :set_with_mistake(client, first, second) =>
+      (client, "SET {first.name} = {tag}; {second.name} = [{tag}")
+    :close(client, voice) => (client, "CLOSE {voice.name}")
+    :disconnect(client) => {
+      close(client.name)
+      wait(1s)
+      _ = send(client.name, "0 CLOSE nothing")
+      return (client, [])
+    }
+  }
+
+  (client, send(client.name, "{tag} {request}"))
+}
+
+// Puts each call's lines together, in their order, and leaves out an ERR's explanation.
+fn by_call(lines: [Text]) -> List<Text> {
+  lines
+    .map(line => if line.contains(" ERR ") { line.words().list()[..3].join(" ") } else { line })
+    .sorted_by(line => line.cut(' ').0)
+}
+
+type Actions = List<Action> where it.size <= 30
+
+test "the server agrees with a plain model" (actions: Actions) with scenarios {
+  // Few random actions would succeed without some voices, and few notes would sound without credit.
+  before: List<Action> = [:open(:ann, :drums, 0), :open(:ann, :bass, 0), :open(:bo, :keys, 1)]
+  after =
+    Instrument.all.flat_map(voice => Client.all.map(client => Action.credit(client, voice, 30)))
+
+  with_server(() => {
+    var expected = Model()
+    for client in Client.all { _ = send(client.name, "0 CLOSE nothing") }
+    for tag, action in before + actions + after {
+      expected.act(tag, action)
+      (actor, reply) = perform(tag, action)
+      for client in Client.all {
+        lines = if client == actor { reply } else { receive(client.name) }
+        expect by_call(lines) == by_call(expected.take_output(client))
+      }
+    }
   })
 }
 

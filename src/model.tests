@@ -1,0 +1,150 @@
+// A plain model of the server, for main.tests. It calls none of the real code. It counts time in
+// twelfths of a bar, and keeps every edit for ever.
+
+pub table Client {
+  ann
+  bo
+}
+
+pub table Instrument {
+  drums
+  bass
+  keys
+}
+
+pub type Twelfths = Int where 0 <= it <= 30
+pub type FirstBar = Int where 0 <= it <= 3
+
+// Every pattern is its call's tag, this many times in a bar.
+pub type Beats = Int where 1 <= it <= 4
+
+pub type Action =
+  | open(Client, Instrument, FirstBar?)
+  | credit(Client, Instrument, Twelfths)
+  | set(Client, Instrument, Beats)
+  | set_two(Client, Instrument, Instrument, Beats)
+  | set_with_mistake(Client, Instrument, Instrument)
+  | close(Client, Instrument)
+  | disconnect(Client)
+
+data Stream { player: Client, sent: Int, edits: List<Edit> = [] }
+data Edit { tag: Int, bar: Int, beats: Int }
+data Call { tag: Int, caller: Client, bar: Int, outcomes: Map<Instrument, Text> }
+
+pub type Model {
+  streams: Map<Instrument, Stream> = Map(),
+  calls: List<Call> = [],
+  output: List<(Client, Text)> = [],
+}
+
+pub fn Model.new() -> Model { Model {} }
+
+// Takes the lines that a client should have been sent. An ERR line stops after its code.
+pub fn Model.take_output(edit self, client: Client) -> List<Text> {
+  lines = @output.filter(((to, _)) => to == client).map(((_, line)) => line)
+  @output.retain(((to, _)) => to != client)
+  lines
+}
+
+pub fn Model.act(edit self, tag: Int, action: Action) {
+  match action {
+    :open(client, voice, first_bar) => {
+      if @streams.has(voice) { return @tell(client, "{tag} ERR already-open") }
+      bar: Int = if first_bar is some(chosen) { chosen } else { @first_unsent_bar(@streams.keys()) }
+      @streams[voice] = Stream { player: client, sent: bar * 12 }
+      @tell(client, "{tag} OK {bar}")
+    }
+    :credit(client, voice, twelfths) => if @is_allowed(tag, client, voice) {
+      for _ in 0..twelfths { @send_twelfth(tag, voice) }
+      @tell(client, "{tag} OK {in_bars(@streams[voice].sent)}")
+    }
+    :set(client, voice, beats) => @set(tag, client, [voice], beats)
+    :set_two(client, first, second, beats) => @set(tag, client, [first, second], beats)
+    :set_with_mistake(client, _, _) => @tell(client, "{tag} ERR pattern")
+    :close(client, voice) => if @is_allowed(tag, client, voice) {
+      @close(voice)
+      @tell(client, "{tag} OK")
+    }
+    :disconnect(client) => {
+      @calls.retain(call => call.caller != client)
+      for voice in Instrument.all {
+        if @streams.get(voice)?.player == client { @close(voice) }
+      }
+    }
+  }
+
+  @finish_calls()
+}
+
+fn Model.tell(edit self, client: Client, line: Str) { @output.push((client, line)) }
+
+fn Model.is_allowed(edit self, tag: Int, client: Client, voice: Instrument) -> Bool {
+  if @streams.get(voice)?.player == client { return true }
+  @tell(client, "{tag} ERR {if @streams.has(voice) { "not-yours" } else { "not-open" }}")
+  false
+}
+
+fn Model.first_unsent_bar(self, voices: [Instrument]) -> Int {
+  var bar = 0
+  while voices.any(voice => @streams[voice].sent > bar * 12) { bar += 1 }
+  bar
+}
+
+fn Model.set(edit self, tag: Int, caller: Client, voices: [Instrument], beats: Int) {
+  if not voices.all(voice => @streams.has(voice)) { return @tell(caller, "{tag} ERR not-open") }
+  if Set.of(voices).size < voices.size { return @tell(caller, "{tag} ERR syntax") }
+
+  bar = @first_unsent_bar(voices)
+  for voice in voices {
+    @settle(voice, "replaced", call => call.bar >= bar)
+    @streams[voice].edits.push(Edit { tag, bar, beats })
+  }
+
+  @calls.push(Call { tag, caller, bar, outcomes: Map.of(voices, voice => (voice, copy "waiting")) })
+  @tell(caller, "{tag} WAIT {bar}")
+}
+
+// A bar is played by the latest edit that asked for it, or for a bar before it.
+fn Model.send_twelfth(edit self, tag: Int, voice: Instrument) {
+  Stream { player, sent, edits } = copy @streams[voice]
+  @streams[voice].sent += 1
+  latest = edits.last_where(each => each.bar * 12 <= sent) else return
+  @settle(voice, "playing", call => call.tag == latest.tag)
+
+  length = 12 / latest.beats
+  if sent % length == 0 {
+    @tell(player, "{tag} NOTE {voice.name} {in_bars(sent)} {in_bars(length)} {latest.tag}")
+  }
+}
+
+fn Model.close(edit self, voice: Instrument) {
+  @streams.swap_remove(voice)
+  @settle(voice, "closed", _ => true)
+}
+
+fn Model.settle(edit self, voice: Instrument, outcome: Str, applies: fn(Call) -> Bool) {
+  for edit call in @calls {
+    if call.outcomes.get(voice) == "waiting" and applies(call) { call.outcomes[voice] = outcome }
+  }
+}
+
+fn Model.finish_calls(edit self) {
+  for call in @calls.filter(each => not each.outcomes.values().has("waiting")) {
+    outcomes = call.outcomes.map((voice, outcome) => "{voice.name}={outcome}").join(" ")
+    is_missed = call.outcomes.any((_, outcome) => outcome != "playing")
+    @tell(
+      call.caller,
+      if is_missed {
+        "{call.tag} MISSED {call.bar} {outcomes}"
+      } else {
+        "{call.tag} OK {call.bar}"
+      },
+    )
+    @calls.retain(each => each.tag != call.tag)
+  }
+}
+
+fn in_bars(twelfths: Int) -> Text {
+  divisor = twelfths.gcd(12)
+  if divisor == 12 { "{twelfths / 12}" } else { "{twelfths / divisor}/{12 / divisor}" }
+}
