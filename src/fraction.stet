@@ -25,6 +25,14 @@ pub fn bars(count: Bar) -> Fraction { Fraction { numerator: count, denominator: 
 pub fn of(numerator: i128, denominator: Int) -> Fraction? {
   require numerator >= 0, denominator > 0
 
+  claim if result is some(exact) {
+    exact.numerator * denominator == numerator * exact.denominator
+  }
+
+  claim if numerator <= max_bar * denominator and denominator <= max_denominator {
+    result is not none
+  }
+
   if numerator > i128(max_bar) * denominator { return none }
   divisor = denominator.gcd(Int(numerator % denominator))
   lowest = try Denominator.of(denominator / divisor)
@@ -40,6 +48,13 @@ pub fn parse(text: Str) -> Fraction? {
 }
 
 pub fn Fraction.plus(self, other: Fraction) -> Fraction? {
+  claim if result is some(sum) {
+    sum.numerator * @denominator * other.denominator
+      == (@numerator * other.denominator + other.numerator * @denominator) * sum.denominator
+  }
+
+  claim if result is some(sum) { not sum.is_before(self) }
+
   of(
     i128(@numerator) * other.denominator + i128(other.numerator) * @denominator,
     @denominator * other.denominator,
@@ -51,7 +66,15 @@ pub fn Fraction.is_before(self, other: Fraction) -> Bool {
 }
 
 // Returns the bar that this time is in.
-pub fn Fraction.floor(self) -> Bar { @numerator / @denominator }
+pub fn Fraction.floor(self) -> Bar {
+  claim result * @denominator <= @numerator < (result + 1) * @denominator
+
+  @numerator / @denominator
+}
 
 // Returns the first bar that begins at or after this time.
-pub fn Fraction.ceiling(self) -> Bar { @numerator.ceil_div(@denominator) }
+pub fn Fraction.ceiling(self) -> Bar {
+  claim (result - 1) * @denominator < @numerator <= result * @denominator
+
+  @numerator.ceil_div(@denominator)
+}

@@ -38,6 +38,7 @@ fn mistake_at(input: Scanner, offset: Size, message: Str) -> Mistake {
 type Grouping = subdivide | alternate
 
 // Reads runs of steps, with commas between them. `depth` is the number of brackets that are open.
+// allow(may-not-terminate): each bracket adds one to `depth`, which parse_atom stops at max_nesting.
 fn parse_layers(edit input: Scanner, grouping: Grouping, depth: Int) -> Node fails Mistake {
   var layers: List<Node> = [parse_steps(edit input, grouping, depth)]
   while input.eat_token(",") { layers.push(parse_steps(edit input, grouping, depth)) }

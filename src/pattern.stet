@@ -7,12 +7,14 @@ pub const max_steps = 10_000
 
 pub type Count = Int where 1 <= it <= max_steps
 
+pub type Nodes = List<Node> where it.size > 0
+
 pub type Node =
   | rest
   | sound(Text)
-  | sequence(List<Node>)     // The nodes share the slot equally.
-  | alternation(List<Node>)  // The nodes take turns, one each time that the slot is played.
-  | layers(List<Node>)       // The nodes all play at once.
+  | sequence(Nodes)     // The nodes share the slot equally.
+  | alternation(Nodes)  // The nodes take turns, one each time that the slot is played.
+  | layers(Nodes)       // The nodes all play at once.
   | repeat(Node, times: Count)
   | spread(Node, Beats)  // The node is played on each of the beats.
 
@@ -114,10 +116,26 @@ fn play(node: Node, slot: Slot, turn: Int, edit notes: List<Note>) {
   }
 }
 
+pub fn Note.starts_within(self, from: Fraction, to: Fraction) -> Bool {
+  not @start.is_before(from) and @start.is_before(to)
+}
+
+pub spec fn is_in_order(notes: [Note]) -> Bool {
+  every j in 0..notes.size {
+    every i in 0..j { not notes[j].start.is_before(notes[i].start) }
+  }
+}
+
+pub spec fn starting_within(notes: [Note], from: Fraction, to: Fraction) -> [Note] {
+  notes.filter(note => note.starts_within(from, to))
+}
+
 // Returns a bar's notes, in the order that they start. Those that start together are in the order
 // that they were written.
 pub fn Pattern.notes_in(self, bar: Bar) -> List<Note> {
   require bar < fraction.max_bar
+
+  claim is_in_order(result)
 
   var notes = List<Note>()
   play(@root, Slot { index: bar, per_bar: 1 }, bar, edit notes)
@@ -128,6 +146,41 @@ pub fn Pattern.notes_in(self, bar: Bar) -> List<Note> {
 // Returns the notes of `from`'s bar that start at or after `from`, and before `to`. A note is never
 // cut: it belongs, at its full length, to the stretch that it starts in.
 pub fn Pattern.notes_between(self, from: Fraction, to: Fraction) -> List<Note> {
-  @notes_in(from.floor())
-    .filter(note => not note.start.is_before(from) and note.start.is_before(to))
+  claim result == starting_within(@notes_in(from.floor()), from, to)
+
+  @notes_in(from.floor()).filter(note => note.starts_within(from, to))
+}
+
+// **Splitting.** Asking for a stretch of a bar in two pieces gives the same notes, in the same
+// order, as asking for it at once.
+pub proof fn splitting_changes_nothing(
+  pattern: Pattern,
+  from: Fraction,
+  cut: Fraction,
+  to: Fraction,
+) {
+  require from.floor() == cut.floor() < fraction.max_bar
+  require not cut.is_before(from), not to.is_before(cut)
+
+  claim pattern.notes_between(from, cut) + pattern.notes_between(cut, to)
+    == pattern.notes_between(from, to)
+
+  pieces_join(pattern.notes_in(from.floor()), from, cut, to)
+}
+
+proof fn pieces_join(notes: [Note], from: Fraction, cut: Fraction, to: Fraction) {
+  require is_in_order(notes), not cut.is_before(from), not to.is_before(cut)
+
+  claim starting_within(notes, from, cut) + starting_within(notes, cut, to)
+    == starting_within(notes, from, to)
+
+  last = notes.last() else return
+  earlier = notes[..notes.size - 1]
+  pieces_join(earlier, from, cut, to)
+
+  // If the last note is in the first piece, then no note is in the second.
+  if last.start.is_before(cut) {
+    prove every note in earlier { note.start.is_before(cut) }
+    filter_none(earlier, note => note.starts_within(cut, to))
+  }
 }

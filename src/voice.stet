@@ -20,6 +20,20 @@ pub type Voice {
   // further ahead waits for a later bar.
   pub readonly waiting: List<Edit> = [],
 }
+  // **Credit.** Nothing has been sent beyond what the player granted.
+  claim not @granted.is_before(@sent)
+
+  // No edit is waiting for a bar that has begun.
+  claim every change in @waiting { change.bar >= @sent.ceiling() }
+  claim every j in 0..@waiting.size {
+    every i in 0..j { @waiting[i].bar < @waiting[j].bar }
+  }
+
+// The pattern that a bar will be sent with, unless there's another edit. This only means anything
+// for the bar that's being sent, and those after it.
+pub spec fn Voice.pattern_for(self, bar: Int) -> Frozen<Pattern> {
+  @waiting.last_where(change => change.bar <= bar)?.pattern else @playing
+}
 
 // A stretch of time to send, from `from` up to but not including `to`. It's within one bar.
 // `started` is the call whose edit takes effect with it, if any.
@@ -36,6 +50,9 @@ pub fn Voice.new(first_bar: Bar) -> Voice {
 pub fn Voice.next_bar(self) -> Bar { @sent.ceiling() }
 
 pub fn Voice.grant(edit self, credit: Fraction) {
+  claim if succeeds { (old @granted).plus(credit) == @granted } else { @granted == old @granted }
+  claim identical(self, Voice { ..old self, granted: @granted })
+
   @granted = @granted.plus(credit) else fail Refusal.time_out_of_range
 }
 
@@ -43,6 +60,24 @@ pub fn Voice.grant(edit self, credit: Fraction) {
 // for its bar or a later one, since an older edit mustn't undo a newer one.
 pub fn Voice.schedule(edit self, take change: Edit) -> List<CallId> {
   require change.bar >= @next_bar()
+
+  // **Edits.** The new pattern has every bar from its own on, and no earlier bar changes.
+  claim if succeeds {
+    every bar: Int {
+      @pattern_for(bar)
+        == if bar >= (old change).bar { (old change).pattern } else { (old self).pattern_for(bar) }
+    }
+  }
+
+  // The stream doesn't move, and the bar that it's in the middle of is left alone.
+  claim @sent == old @sent and @granted == old @granted
+  claim if fraction.bars(@sent.floor()).is_before(@sent) {
+    @pattern_for(@sent.floor()) == (old self).pattern_for(@sent.floor())
+  }
+
+  claim if (old @waiting).size < max_waiting_edits or (old change).bar == (old self).next_bar() {
+    succeeds
+  }
 
   kept = @waiting.partition_point(earlier => earlier.bar < change.bar)
   if kept >= max_waiting_edits { fail Refusal.too_many_edits }
@@ -54,6 +89,44 @@ pub fn Voice.schedule(edit self, take change: Edit) -> List<CallId> {
 
 // Spends credit, as far as the next bar line. Returns none if there's no credit left.
 pub fn Voice.advance(edit self) -> Stretch? {
+  claim (result is none) == not (old @sent).is_before(old @granted)
+  claim @granted == old @granted and if result is none { @sent == old @sent }
+
+  // **Streaming.** Each stretch begins where the last one ended, stays in its bar, and has that
+  // bar's pattern. Sending it changes no pattern that's still to come.
+  claim if result is some(stretch) {
+    stretch.from == old @sent
+      and stretch.to == @sent
+      and stretch.from.is_before(stretch.to)
+      and not fraction.bars(stretch.from.floor() + 1).is_before(stretch.to)
+      and stretch.pattern == (old self).pattern_for(stretch.from.floor())
+  }
+
+  claim every bar: Int {
+    if bar >= (old @sent).floor() { @pattern_for(bar) == (old self).pattern_for(bar) }
+  }
+
+  // **Taking effect.** A call is reported exactly when a stretch begins the bar that its edit was
+  // waiting for.
+  claim if result is some(stretch) {
+    every change in old @waiting {
+      if change.bar == stretch.from.floor() {
+        stretch.started == change.call
+      } else {
+        @waiting.has(change)
+      }
+    }
+  }
+
+  claim if result is some(stretch) and stretch.started is some(call) {
+    any change in old @waiting {
+      change.call == call
+        and change.bar == stretch.from.ceiling()
+        and change.bar == stretch.from.floor()
+        and change.pattern == stretch.pattern
+    }
+  }
+
   if not @sent.is_before(@granted) { return none }
 
   from = @sent
