@@ -63,6 +63,8 @@ pub fn Ensemble.open(edit self, player: ClientId, name: Name, first_bar: Bar?) -
 }
 
 pub fn Ensemble.close(edit self, edit tx: Tx, player: ClientId, name: Name) {
+  claim succeeds == (old self).is_player(player, name)
+
   @check_player(player, name)
   @remove(edit tx, name)
 }
@@ -77,6 +79,8 @@ fn Ensemble.remove(edit self, edit tx: Tx, name: Name) {
 
 // Returns the time at which the voice's credit now runs out.
 pub fn Ensemble.grant(edit self, player: ClientId, name: Name, credit: Fraction) -> Fraction {
+  claim if succeeds { (old self).is_player(player, name) }
+
   @check_player(player, name)
   if fraction.bars(max_bars_per_grant).is_before(credit) { fail Refusal.too_much_credit }
 
@@ -87,10 +91,16 @@ pub fn Ensemble.grant(edit self, player: ClientId, name: Name, credit: Fraction)
 
 // Returns the next stretch that the voice has credit for, which counts as sent from now on.
 pub fn Ensemble.advance(edit self, edit tx: Tx, player: ClientId, name: Name) -> Stretch? {
+  claim succeeds == (old self).is_player(player, name)
+
   @check_player(player, name)
   stretch = try @streams.at_to_edit(name).voice.advance()
   if stretch.started is some(call) { @calls.settle(edit tx, call, name, :playing) }
   stretch
+}
+
+pub spec fn Ensemble.is_player(self, client: ClientId, name: Name) -> Bool {
+  @streams.get(name)?.player == client
 }
 
 fn Ensemble.check_player(self, client: ClientId, name: Name) {
@@ -108,15 +118,55 @@ fn Ensemble.next_bar_of(self, names: [Name]) -> Bar {
 // Has each voice switch to its part at the first bar that none of them has begun, and returns that
 // bar. If this fails partway, the draft is dropped, and so no voice switches.
 pub fn Ensemble.set(edit self, edit tx: Tx, caller: ClientId, tag: Name, parts: [Part]) -> Bar {
+  // **Together.** Every voice that's named switches at the bar that the caller is told, and had not
+  // begun that bar.
+  claim if succeeds {
+    every part in parts {
+      (old @streams).get(part.voice) is some(was)
+        and @streams.get(part.voice) is some(now)
+        and was.voice.next_bar() <= result
+        and now.voice.is_switched(was.voice, result, part.pattern)
+    }
+  }
+
+  // No earlier bar would do, and no other voice is touched.
+  claim if succeeds and parts.size > 0 {
+    any part in parts {
+      (old @streams).get(part.voice) is some(was) and was.voice.next_bar() == result
+    }
+  }
+
+  claim every other: Name {
+    if not parts.any(part => part.voice == other) {
+      identical(@streams.get(other), (old @streams).get(other))
+    }
+  }
+
   names = parts.map(part => part.voice)
   for i, name in names {
+    invariant every j in 0..i {
+      @streams.has(names[j]) and every k in 0..j { names[k] != names[j] }
+    }
+
     if not @streams.has(name) { fail Refusal.not_open(name) }
     if names[..i].has(name) { fail Refusal.named_twice(name) }
   }
 
   bar = @next_bar_of(names)
   call = @calls.begin(caller, tag, bar, names)
-  for part in parts {
+  for at, part in parts {
+    invariant every done in parts[..at] {
+      (old @streams).get(done.voice) is some(was)
+        and @streams.get(done.voice) is some(now)
+        and now.voice.is_switched(was.voice, bar, done.pattern)
+    }
+
+    invariant every other: Name {
+      if not parts[..at].any(done => done.voice == other) {
+        identical(@streams.get(other), (old @streams).get(other))
+      }
+    }
+
     replaced =
       @streams.at_to_edit(part.voice).voice.schedule(Edit { call, bar, pattern: part.pattern })
     for earlier in replaced { @calls.settle(edit tx, earlier, part.voice, :replaced) }

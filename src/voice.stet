@@ -35,6 +35,14 @@ pub spec fn Voice.pattern_for(self, bar: Int) -> Frozen<Pattern> {
   @waiting.last_where(change => change.bar <= bar)?.pattern else @playing
 }
 
+// **Edits.** The new pattern has every bar from `first_bar` on. No earlier bar has changed, and the
+// stream hasn't moved.
+pub spec fn Voice.is_switched(self, was: Voice, first_bar: Bar, new: Frozen<Pattern>) -> Bool {
+  @sent == was.sent and @granted == was.granted and every bar: Int {
+    @pattern_for(bar) == if bar >= first_bar { new } else { was.pattern_for(bar) }
+  }
+}
+
 // A stretch of time to send, from `from` up to but not including `to`. It's within one bar.
 // `started` is the call whose edit takes effect with it, if any.
 pub data Stretch { from: Fraction, to: Fraction, pattern: Frozen<Pattern>, started: CallId? }
@@ -61,16 +69,11 @@ pub fn Voice.grant(edit self, credit: Fraction) {
 pub fn Voice.schedule(edit self, take change: Edit) -> List<CallId> {
   require change.bar >= @next_bar()
 
-  // **Edits.** The new pattern has every bar from its own on, and no earlier bar changes.
   claim if succeeds {
-    every bar: Int {
-      @pattern_for(bar)
-        == if bar >= (old change).bar { (old change).pattern } else { (old self).pattern_for(bar) }
-    }
+    @is_switched(old self, (old change).bar, (old change).pattern)
   }
 
-  // The stream doesn't move, and the bar that it's in the middle of is left alone.
-  claim @sent == old @sent and @granted == old @granted
+  // The bar that the stream is in the middle of is left alone.
   claim if fraction.bars(@sent.floor()).is_before(@sent) {
     @pattern_for(@sent.floor()) == (old self).pattern_for(@sent.floor())
   }
