@@ -1,9 +1,85 @@
-// Checks the built server, for what a simulation can't show: real sockets, speed and memory. The
-// program's path is in PROGRAM, and a free port is in PORT.
+// Checks the built server over real sockets, at the largest sizes that it allows. The program's
+// path is in PROGRAM, and a free port is in PORT.
 import exec
 import net
 import settings
+import tasks
 import unix
+import server/listener
+
+const max_line_size = 8192
+
+type Client { socket: net.Conn, connection: listener.Connection }
+
+fn Client.new(port: net.Port) -> Client {
+  socket = net.connect("127.0.0.1", port)
+  connection = listener.wrap_outgoing(socket.id(), 60s)
+  Client { socket, connection }
+}
+
+fn Client.send(edit self, line: Str) { @connection.send("{line}\n") }
+
+// Reads as far as the next line that isn't a note, which has to be `expected`. Returns the number
+// of notes before it.
+fn Client.read_to(edit self, expected: Str) -> Int {
+  var notes = 0
+  loop {
+    line = @connection.read_line(4 * max_line_size)
+    if line == expected.bytes { return notes }
+    if not line.contains(" NOTE ") { panic("expected {expected}, but got {line.utf8_lossy()}") }
+    notes += 1
+  }
+}
+
+fn Client.call(edit self, line: Str, expected: Str) {
+  @send(line)
+  if @read_to(expected) != 0 { panic("{line} got notes") }
+}
+
+// Plays a pattern in the last bars of time, where the numbers are largest.
+fn check_pattern(edit client: Client, pattern: Str, bars: Int, notes_per_bar: Int) {
+  first = 1_000_000_000 - bars
+  client.call("1 OPEN solo {first}", "1 OK {first}")
+  client.call("2 SET solo = {pattern}", "2 WAIT {first}")
+  client.send("3 CREDIT solo {bars}")
+  notes = client.read_to("2 OK {first}") + client.read_to("3 OK 1000000000")
+  if notes != bars * notes_per_bar { panic("{pattern.first_bytes(20)} had {notes} notes") }
+  client.call("4 CLOSE solo", "4 OK")
+}
+
+fn check_largest_patterns(port: net.Port) {
+  var client = Client(port)
+  room = max_line_size - "2 SET solo = ".size
+  check_pattern(edit client, "a*9999", 1024, 9999)
+  check_pattern(edit client, "a(4999,9999)", 16, 4999)
+  check_pattern(edit client, "{"s".repeat(32)}*4999, {"t".repeat(32)}*4997", 16, 9996)
+  check_pattern(edit client, "a" + " a".repeat(room / 2), 16, room / 2 + 1)
+  check_pattern(edit client, "a" + "*1".repeat(room / 2), 16, 1)
+}
+
+// Opens as many voices as the server allows, and has a performer switch each player's at once.
+fn check_most_voices(port: net.Port) {
+  var players = List.filled_by(16, _ => Client(port)), performer = Client(port)
+  for p, edit player in players {
+    for v in 0..256 { player.call("1 OPEN {p}.{v}", "1 OK 0") }
+    player.call("2 OPEN extra", "2 ERR limit too many voices are open")
+    parts = List.filled_by(256, v => "{p}.{v} = bd(3,8), hh*8")
+    performer.call("set-{p} SET {parts.join(";")}", "set-{p} WAIT 0")
+  }
+
+  performer.call("1 OPEN extra", "1 ERR limit too many voices are open")
+  tasks.each(edit players, (p, player) => {
+    for v in 0..256 { player.send("3 CREDIT {p}.{v} 4") }
+    for _ in 0..256 {
+      if player.read_to("3 OK 4") != 44 { panic("player {p} got the wrong notes") }
+    }
+  })
+
+  finished = List.filled_by(16, _ => performer.connection.read_line(max_line_size).utf8_lossy())
+  if finished.sorted() != List.filled_by(16, p => "set-{p} OK 0").sorted() {
+    panic("the edits finished with {finished}")
+  }
+}
 
 fn main() {
   program = Env.get("PROGRAM") else panic("PROGRAM isn't set")
@@ -13,9 +89,8 @@ fn main() {
     else panic("the server didn't start")
   if Exec.stream(server, :output)?.next() is none { panic("the server didn't start") }
 
-  client = net.connect("127.0.0.1", port)
-  client.add("1 OPEN drums\n".bytes)
-  if (client.next() else []) != "1 OK 0\n".bytes { panic("the voice didn't open") }
+  check_largest_patterns(port)
+  check_most_voices(port)
 
   // On Windows, :term is a kill.
   stopped = exec.stop(server, :term, 10s)
