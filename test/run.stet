@@ -81,20 +81,53 @@ fn check_most_voices(port: net.Port) {
   }
 }
 
-fn main() {
+// Once patterns have filled the server's memory, it refuses more, and what's there still plays.
+fn check_full_memory(port: net.Port) {
+  var clients = List<Client>()
+  pattern = "a ".repeat(4000)
+  for c in 0..8 {
+    clients.push(Client(port))
+    for v in 0..256 {
+      clients[c].call("1 OPEN full{c}.{v} 0", "1 OK 0")
+      clients[c].send("2 SET full{c}.{v} = {pattern}")
+      reply = clients[c].connection.read_line(max_line_size).utf8_lossy()
+      if reply == "2 WAIT 0" { continue }
+      if reply != "2 ERR limit the server has no room for more patterns" { panic("got {reply}") }
+
+      clients[0].send("3 CREDIT full0.0 1")
+      notes = clients[0].read_to("2 OK 0") + clients[0].read_to("3 OK 1")
+      if notes != 4000 { panic("a full server sent {notes} notes") }
+      return
+    }
+  }
+
+  panic("the server's memory never filled")
+}
+
+fn with_server<E>(check: fn(net.Port) fails E) {
   program = Env.get("PROGRAM") else panic("PROGRAM isn't set")
   port = settings.port("PORT") else panic("PORT isn't set")
   command = exec.any_program(program, ["--listen", "127.0.0.1:{port}"])
-  :started(server) = exec.start(command, exec.Start { output: :pipe, error: :inherit })
-    else panic("the server didn't start")
+  start = exec.Start {
+    output: :pipe,
+    error: :inherit,
+    settings: [exec.EnvVar { name: "STET_MEMORY", value: "128M" }],
+  }
+
+  :started(server) = exec.start(command, start) else panic("the server didn't start")
   if Exec.stream(server, :output)?.next() is none { panic("the server didn't start") }
 
-  check_largest_patterns(port)
-  check_most_voices(port)
+  check(port)
 
   // On Windows, :term is a kill.
   stopped = exec.stop(server, :term, 10s)
   if stopped is not :exited(0) and Process.system() is not :windows {
     panic("the server didn't stop cleanly")
   }
+}
+
+fn main() {
+  with_server(port => check_largest_patterns(port))
+  with_server(port => check_most_voices(port))
+  with_server(port => check_full_memory(port))
 }
