@@ -263,8 +263,15 @@ fn by_call(lines: [Text]) -> List<Text> {
 type Actions = List<Action> where it.size <= 30
 
 test "the server agrees with a plain model" (actions: Actions) with scenarios {
-  // Few random actions would succeed without some voices, and few notes would sound without credit.
-  before: List<Action> = [:open(:ann, :drums, 0), :open(:ann, :bass, 0), :open(:bo, :keys, 1)]
+  // Random actions seldom meet, unless there are already voices at different bars and edits that
+  // are waiting. The credit at the end plays whatever they leave.
+  before: List<Action> = [
+    :open(:ann, :drums, 0),
+    :open(:ann, :bass, 1),
+    :open(:bo, :keys, 2),
+    :set(:bo, :drums, 2),
+    :set(:ann, :bass, 3),
+  ]
   after =
     Instrument.all.flat_map(voice => Client.all.map(client => Action.credit(client, voice, 30)))
 
