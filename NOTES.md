@@ -8,7 +8,7 @@
 
 ## Rules that must always hold
 1. Note times are exact, and I get the same notes however I divide my credit: none is lost, doubled or moved.
-2. My player is never sent a note beyond the credit that it has granted.
+2. My player is never sent a note that starts beyond the credit that it has granted.
 3. An edit never alters notes that were already sent, nor the rest of a bar that has begun. It starts at the next bar that hasn't been sent.
 4. Voices that I switch in one call switch at the same bar.
 5. If my edit has a mistake anywhere in it, every voice carries on as it was.
