@@ -33,7 +33,11 @@ pub Fraction is Shown {
   }
 }
 
-pub fn bars(count: Bar) -> Fraction { Fraction { numerator: count, denominator: 1 } }
+pub fn bars(count: Bar) -> Fraction {
+  claim result.numerator == count and result.denominator == 1
+
+  Fraction { numerator: count, denominator: 1 }
+}
 
 // Returns none if the value is past the end of time, or too fine even in lowest terms.
 pub fn of(numerator: i128, denominator: Int) -> Fraction? {

@@ -229,6 +229,10 @@ fn play(node: Node, slot: Slot, turn: Int, edit notes: List<Note>) {
 }
 
 pub fn Note.starts_within(self, from: Fraction, to: Fraction) -> Bool {
+  claim result
+    == (from.numerator * @start.denominator <= @start.numerator * from.denominator
+      and @start.numerator * to.denominator < to.numerator * @start.denominator)
+
   not @start.is_before(from) and @start.is_before(to)
 }
 

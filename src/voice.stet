@@ -4,6 +4,8 @@ import ./fraction { Bar, Fraction }
 import ./pattern { Note, Pattern }
 import ./refusal { Refusal }
 
+part proofs/voice
+
 pub const max_waiting_edits = 16
 
 pub type CallId = Int
@@ -19,6 +21,8 @@ pub type Voice {
   // In the order of their bars. There can be several, since a call that also names a voice that's
   // further ahead waits for a later bar.
   pub readonly waiting: List<Edit> = [],
+
+  pub readonly history: ProofOnly<History>,
 }
   // **Credit.** Nothing has been sent beyond what the player granted.
   claim not @granted.is_before(@sent)
@@ -28,6 +32,45 @@ pub type Voice {
   claim every j in 0..@waiting.size {
     every i in 0..j { @waiting[i].bar < @waiting[j].bar }
   }
+
+  // **The whole stream.** Whatever the credits and edits were, the notes that have been sent are
+  // those of one pattern for each bar, up to where the stream stands. None is lost, doubled or
+  // moved.
+  claim @history.notes == starting_before(score(@history.first_bar, @history.patterns), @sent)
+  claim @history.first_bar + @history.patterns.size == @sent.ceiling()
+  claim if @sent.floor() < @sent.ceiling() { @history.patterns.last() == @playing }
+
+  // Nothing changes a note that has been sent, or the pattern of a bar that has begun.
+  claim every method { @history.continues((old self).history) }
+
+// What a voice has sent since it was opened. `patterns` has one for each bar that it has begun.
+pub spec data History { first_bar: Bar, patterns: List<Frozen<Pattern>>, notes: List<Note> }
+
+pub spec fn History.continues(self, earlier: History) -> Bool {
+  @first_bar == earlier.first_bar
+    and earlier.patterns.is_prefix_of(@patterns)
+    and earlier.notes.is_prefix_of(@notes)
+}
+
+// Every note of some bars in a row, each of which is played whole. Credit has no part in this.
+pub spec fn score(first_bar: Bar, patterns: [Frozen<Pattern>]) -> [Note] {
+  last = patterns.last() else return []
+  bar = first_bar + patterns.size - 1
+  if bar >= fraction.max_bar { return [] }
+  score(first_bar, patterns[..patterns.size - 1]) + last.notes_in(bar)
+}
+
+pub spec fn starting_before(notes: [Note], end: Fraction) -> [Note] {
+  notes.filter(note => note.start.is_before(end))
+}
+
+// **Dividing credit.** Two voices that have come as far, with the same pattern in each bar, have
+// sent the same notes.
+pub proof fn credit_changes_no_note(a: Voice, b: Voice) {
+  require a.sent == b.sent, a.history.patterns == b.history.patterns
+
+  claim a.history.notes == b.history.notes
+}
 
 // The pattern that a bar will be sent with, unless there's another edit. This only means anything
 // for the bar that's being sent, and those after it.
@@ -45,17 +88,44 @@ pub spec fn Voice.is_switched(self, was: Voice, first_bar: Bar, new: Frozen<Patt
 
 // A stretch of time to send, from `from` up to but not including `to`. It's within one bar.
 // `started` is the call whose edit takes effect with it, if any.
-pub data Stretch { from: Fraction, to: Fraction, pattern: Frozen<Pattern>, started: CallId? }
+pub type Stretch {
+  pub readonly from: Fraction,
+  pub readonly to: Fraction,
+  pub readonly pattern: Frozen<Pattern>,
+  pub readonly started: CallId?,
+}
+  claim @from.is_before(@to) and @to.ceiling() == @from.floor() + 1
 
-pub fn Stretch.notes(self) -> List<Note> { @pattern.notes_between(@from, @to) }
+pub fn Stretch.notes(self) -> List<Note> {
+  claim never panics except ["deep recursion"]
+  claim terminates
+  claim result == pattern.starting_within(@pattern.notes_in(@from.floor()), @from, @to)
+  claim every note in result {
+    not note.start.is_before(@from) and note.start.is_before(@to)
+  }
+
+  @pattern.notes_between(@from, @to)
+}
 
 pub fn Voice.new(first_bar: Bar) -> Voice {
+  claim result.sent == fraction.bars(first_bar) and result.granted == result.sent
+  claim result.waiting.is_empty() and result.history.first_bar == first_bar
+
   start = fraction.bars(first_bar)
-  Voice { sent: start, granted: start, playing: Frozen.of(pattern.silence()) }
+  Voice {
+    sent: start,
+    granted: start,
+    playing: Frozen.of(pattern.silence()),
+    history: proof_only(History { first_bar, patterns: [], notes: [] }),
+  }
 }
 
 // Returns the first bar of which nothing has been sent.
-pub fn Voice.next_bar(self) -> Bar { @sent.ceiling() }
+pub fn Voice.next_bar(self) -> Bar {
+  claim (result - 1) * @sent.denominator < @sent.numerator <= result * @sent.denominator
+
+  @sent.ceiling()
+}
 
 pub fn Voice.grant(edit self, credit: Fraction) {
   claim if succeeds { (old @granted).plus(credit) == @granted } else { @granted == old @granted }
@@ -109,6 +179,15 @@ pub fn Voice.advance(edit self) -> Stretch? {
     if bar >= (old @sent).floor() { @pattern_for(bar) == (old self).pattern_for(bar) }
   }
 
+  // The history is just what the stretches hold, and none of that starts beyond the credit.
+  claim if result is some(stretch) {
+    @history.notes == (old @history).notes + stretch.notes()
+      and @history.patterns.last() == stretch.pattern
+      and every note in stretch.notes() { note.start.is_before(@granted) }
+  } else {
+    identical(self, old self)
+  }
+
   // **Taking effect.** A call is reported exactly when a stretch begins the bar that its edit was
   // waiting for.
   claim if result is some(stretch) {
@@ -142,5 +221,8 @@ pub fn Voice.advance(edit self) -> Stretch? {
 
   bar_line = fraction.bars(from.floor() + 1)
   @sent = if @granted.is_before(bar_line) { @granted } else { bar_line }
-  Stretch { from, to: @sent, pattern: @playing, started }
+  stretch = Stretch { from, to: @sent, pattern: @playing, started }
+  proof stretch_follows_score(@history, stretch)
+  @history = proof_only(@history.after(stretch))
+  stretch
 }

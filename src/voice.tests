@@ -55,6 +55,28 @@ test "a note is sent once, with the stretch that it starts in" {
   expect voice.listen("1") == "c a b"
 }
 
+fn Voice.notes_for(edit self, credit: Str) -> List<Note> {
+  @grant(time(credit))
+  var notes = List<Note>()
+  while @advance() is some(stretch) { notes.append(stretch.notes()) }
+  notes
+}
+
+type Twelfths = Int where 0 <= it <= 30
+
+test "a run of credits gives the notes of one, across bar lines and edits" (
+  credits: List<Twelfths>,
+) {
+  var whole = Voice(0)
+  for call, text in ["a b c, d*4", "<e f>(3,8)", "~ g"] {
+    expect whole.set(call, 2 * call, text) == []
+  }
+
+  var divided = copy whole, notes = List<Note>()
+  for credit in credits { notes.append(divided.notes_for("{credit}/12")) }
+  expect notes == whole.notes_for("{credits.sum(credit => Int(credit))}/12")
+}
+
 test "an edit lets the bar that has begun finish, and takes effect only when its own begins" {
   var voice = Voice(0)
   expect voice.set(1, 0, "a b") == []

@@ -1,7 +1,7 @@
 // Lemmas about lists of notes, limits and rotated rhythms.
 part of pattern
 
-proof fn pieces_join(notes: [Note], from: Fraction, cut: Fraction, to: Fraction) {
+pub proof fn pieces_join(notes: [Note], from: Fraction, cut: Fraction, to: Fraction) {
   require is_in_order(notes), not cut.is_before(from), not to.is_before(cut)
 
   claim starting_within(notes, from, cut) + starting_within(notes, cut, to)
