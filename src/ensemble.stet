@@ -25,6 +25,28 @@ pub type Ensemble {
   calls: Calls = Calls(),
   last_client: ClientId = 0,
 }
+  // **Players.** A voice never passes to another player while it's open.
+  claim every method {
+    every name: Name {
+      if (old @streams).get(name) is some(was) and @streams.get(name) is some(now) {
+        now.player == was.player
+      }
+    }
+  }
+
+  // Only the methods that check who is asking can move a voice, give it credit or close it.
+  claim every method except [grant, advance, close, leave, remove] {
+    every name: Name {
+      if (old @streams).get(name) is some(was) {
+        @streams.get(name) is some(now)
+          and now.voice.sent == was.voice.sent
+          and now.voice.granted == was.voice.granted
+      }
+    }
+  }
+
+  // No id is given to two clients.
+  claim every method { @last_client >= old @last_client }
 
 fn Ensemble.visit_tables(edit self, edit visitor: Visitor) {
   @streams.visit(edit visitor)
@@ -33,17 +55,56 @@ fn Ensemble.visit_tables(edit self, edit visitor: Visitor) {
 
 pub fn new() -> SharedState<Ensemble> { shared_state.new(Ensemble {}, Ensemble.visit_tables) }
 
+pub spec fn Ensemble.is_player(self, client: ClientId, name: Name) -> Bool {
+  @streams.get(name)?.player == client
+}
+
+// No voice but this one has been opened, closed or changed.
+spec fn Ensemble.keeps_other_voices(self, was: Ensemble, name: Name) -> Bool {
+  every other: Name {
+    if other != name { identical(@streams.get(other), was.streams.get(other)) }
+  }
+}
+
 // ## Clients
 
 pub fn Ensemble.join(edit self) -> ClientId {
+  claim result == @last_client and result > old @last_client
+  claim identical(@streams, old @streams)
+
   @last_client += 1
   @calls.add_caller(@last_client)
   @last_client
 }
 
 pub fn Ensemble.leave(edit self, edit tx: Tx, client: ClientId) {
+  // All of the client's voices are closed, and no others are touched.
+  claim every name: Name {
+    if (old self).is_player(client, name) {
+      not @streams.has(name)
+    } else {
+      identical(@streams.get(name), (old @streams).get(name))
+    }
+  }
+
   @calls.remove_caller(client)
-  for name in @streams.keys_where((_, stream) => stream.player == client) { @remove(edit tx, name) }
+  names = @streams.keys_where((_, stream) => stream.player == client)
+  prove every name in names { @is_player(client, name) }
+  prove every name: Name {
+    if @is_player(client, name) { names.has(name) }
+  }
+
+  for at, name in names {
+    invariant every other: Name {
+      if names[..at].has(other) {
+        not @streams.has(other)
+      } else {
+        identical(@streams.get(other), (old @streams).get(other))
+      }
+    }
+
+    @remove(edit tx, name)
+  }
 }
 
 // ## Streams
@@ -51,25 +112,55 @@ pub fn Ensemble.leave(edit self, edit tx: Tx, client: ClientId) {
 // Returns the bar that the stream starts at. Unless the player chooses one, the voice joins the
 // others, at the first bar that none of them has begun.
 pub fn Ensemble.open(edit self, player: ClientId, name: Name, first_bar: Bar?) -> Bar {
-  if @streams.has(name) { fail Refusal.already_open(name) }
-  own_voices = @streams.count((_, stream) => stream.player == player)
-  if @streams.size() >= max_voices or own_voices >= max_voices_per_player {
-    fail Refusal.too_many_voices
+  claim succeeds == (not (old @streams).has(name) and (old self).has_room_for_voice(player))
+  claim if fails { identical(self, old self) }
+  claim @keeps_other_voices(old self, name)
+  claim if succeeds {
+    @streams.get(name) is some(now) and now.player == player and now.voice.is_new(result)
   }
 
-  bar = first_bar else @next_bar_of(@streams.keys())
+  claim if succeeds and first_bar is some(chosen) { result == chosen }
+  claim if succeeds and first_bar is none {
+    every other: Name {
+      if (old @streams).get(other) is some(was) { was.voice.next_bar() <= result }
+    }
+  }
+
+  claim if succeeds and first_bar is none and result > 0 {
+    any other: Name { (old @streams).get(other)?.voice.next_bar() == result }
+  }
+
+  if @streams.has(name) { fail Refusal.already_open(name) }
+  if not @has_room_for_voice(player) { fail Refusal.too_many_voices }
+
+  bar = first_bar else @next_bar_of(@open_voices())
   @streams.put(name, Stream { player, voice: Voice(bar) })
   bar
 }
 
+fn Ensemble.open_voices(self) -> List<Name> {
+  claim every name: Name { result.has(name) == @streams.has(name) }
+
+  @streams.keys()
+}
+
+fn Ensemble.has_room_for_voice(self, player: ClientId) -> Bool {
+  own_voices = @streams.count((_, stream) => stream.player == player)
+  @streams.size() < max_voices and own_voices < max_voices_per_player
+}
+
 pub fn Ensemble.close(edit self, edit tx: Tx, player: ClientId, name: Name) {
   claim succeeds == (old self).is_player(player, name)
+  claim if succeeds { not @streams.has(name) } else { identical(self, old self) }
+  claim @keeps_other_voices(old self, name)
 
   @check_player(player, name)
   @remove(edit tx, name)
 }
 
 fn Ensemble.remove(edit self, edit tx: Tx, name: Name) {
+  claim not @streams.has(name) and @keeps_other_voices(old self, name)
+
   for change in @streams.at(name).voice.waiting {
     @calls.settle(edit tx, change.call, name, :closed)
   }
@@ -79,7 +170,22 @@ fn Ensemble.remove(edit self, edit tx: Tx, name: Name) {
 
 // Returns the time at which the voice's credit now runs out.
 pub fn Ensemble.grant(edit self, player: ClientId, name: Name, credit: Fraction) -> Fraction {
-  claim if succeeds { (old self).is_player(player, name) }
+  claim succeeds
+    == ((old @streams).get(name) is some(was)
+      and was.player == player
+      and credit.numerator <= max_bars_per_grant * credit.denominator
+      and was.voice.granted.plus(credit) is not none)
+
+  claim if succeeds {
+    (old @streams).get(name) is some(was)
+      and @streams.get(name) is some(now)
+      and now.voice.is_granted(was.voice, credit)
+      and now.voice.granted == result
+  } else {
+    identical(@streams.get(name), (old @streams).get(name))
+  }
+
+  claim @keeps_other_voices(old self, name) and identical(@calls, old @calls)
 
   @check_player(player, name)
   if fraction.bars(max_bars_per_grant).is_before(credit) { fail Refusal.too_much_credit }
@@ -92,15 +198,19 @@ pub fn Ensemble.grant(edit self, player: ClientId, name: Name, credit: Fraction)
 // Returns the next stretch that the voice has credit for, which counts as sent from now on.
 pub fn Ensemble.advance(edit self, edit tx: Tx, player: ClientId, name: Name) -> Stretch? {
   claim succeeds == (old self).is_player(player, name)
+  claim if fails { identical(self, old self) }
+  claim @keeps_other_voices(old self, name)
+  claim if succeeds {
+    (old @streams).get(name) is some(was) and @streams.get(name) is some(now) and match result {
+      some(stretch) => now.voice.has_sent(was.voice, stretch)
+      none => identical(now, was) and not was.voice.sent.is_before(was.voice.granted)
+    }
+  }
 
   @check_player(player, name)
   stretch = try @streams.at_to_edit(name).voice.advance()
   if stretch.started is some(call) { @calls.settle(edit tx, call, name, :playing) }
   stretch
-}
-
-pub spec fn Ensemble.is_player(self, client: ClientId, name: Name) -> Bool {
-  @streams.get(name)?.player == client
 }
 
 fn Ensemble.check_player(self, client: ClientId, name: Name) {
@@ -110,6 +220,18 @@ fn Ensemble.check_player(self, client: ClientId, name: Name) {
 
 // Returns the first bar that none of these open voices has begun.
 fn Ensemble.next_bar_of(self, names: [Name]) -> Bar {
+  claim every name: Name {
+    if names.has(name) {
+      @streams.get(name) is some(stream) and stream.voice.next_bar() <= result
+    }
+  }
+
+  claim if names.is_empty() {
+    result == 0
+  } else {
+    any name in names { @streams.get(name)?.voice.next_bar() == result }
+  }
+
   names.map(name => @streams.at(name).voice.next_bar()).max() else 0
 }
 

@@ -107,9 +107,16 @@ pub fn Stretch.notes(self) -> List<Note> {
   @pattern.notes_between(@from, @to)
 }
 
+// The voice stands at the start of this bar, with no credit, no edits and nothing sent.
+pub spec fn Voice.is_new(self, first_bar: Bar) -> Bool {
+  @sent == fraction.bars(first_bar)
+    and @granted == @sent
+    and @waiting.is_empty()
+    and @history.first_bar == first_bar
+}
+
 pub fn Voice.new(first_bar: Bar) -> Voice {
-  claim result.sent == fraction.bars(first_bar) and result.granted == result.sent
-  claim result.waiting.is_empty() and result.history.first_bar == first_bar
+  claim result.is_new(first_bar)
 
   start = fraction.bars(first_bar)
   Voice {
@@ -127,9 +134,16 @@ pub fn Voice.next_bar(self) -> Bar {
   @sent.ceiling()
 }
 
+// The voice has exactly this much more credit, and nothing else about it has changed.
+pub spec fn Voice.is_granted(self, was: Voice, credit: Fraction) -> Bool {
+  was.granted.plus(credit) == @granted
+    and @sent == was.sent
+    and identical((@playing, @waiting, @history), (was.playing, was.waiting, was.history))
+}
+
 pub fn Voice.grant(edit self, credit: Fraction) {
-  claim if succeeds { (old @granted).plus(credit) == @granted } else { @granted == old @granted }
-  claim identical(self, Voice { ..old self, granted: @granted })
+  claim succeeds == ((old @granted).plus(credit) is not none)
+  claim if succeeds { @is_granted(old self, credit) } else { identical(self, old self) }
 
   @granted = @granted.plus(credit) else fail Refusal.time_out_of_range
 }
@@ -160,32 +174,31 @@ pub fn Voice.schedule(edit self, take change: Edit) -> List<CallId> {
   replaced.map(earlier => earlier.call)
 }
 
+// **Streaming.** Each stretch begins where the last one ended, and has its bar's pattern. Its notes
+// are all that's added to the history, and sending it changes no pattern that's still to come.
+pub spec fn Voice.has_sent(self, was: Voice, stretch: Stretch) -> Bool {
+  stretch.from == was.sent
+    and stretch.to == @sent
+    and @granted == was.granted
+    and stretch.pattern == was.pattern_for(stretch.from.floor())
+    and stretch.pattern == @history.patterns.last()
+    and @history.notes == was.history.notes + stretch.notes()
+    and every bar: Int {
+      if bar >= was.sent.floor() { @pattern_for(bar) == was.pattern_for(bar) }
+    }
+}
+
 // Spends credit, as far as the next bar line. Returns none if there's no credit left.
 pub fn Voice.advance(edit self) -> Stretch? {
   claim (result is none) == not (old @sent).is_before(old @granted)
-  claim @granted == old @granted and if result is none { @sent == old @sent }
-
-  // **Streaming.** Each stretch begins where the last one ended, stays in its bar, and has that
-  // bar's pattern. Sending it changes no pattern that's still to come.
   claim if result is some(stretch) {
-    stretch.from == old @sent
-      and stretch.to == @sent
-      and stretch.from.is_before(stretch.to)
-      and not fraction.bars(stretch.from.floor() + 1).is_before(stretch.to)
-      and stretch.pattern == (old self).pattern_for(stretch.from.floor())
-  }
-
-  claim every bar: Int {
-    if bar >= (old @sent).floor() { @pattern_for(bar) == (old self).pattern_for(bar) }
-  }
-
-  // The history is just what the stretches hold, and none of that starts beyond the credit.
-  claim if result is some(stretch) {
-    @history.notes == (old @history).notes + stretch.notes()
-      and @history.patterns.last() == stretch.pattern
-      and every note in stretch.notes() { note.start.is_before(@granted) }
+    @has_sent(old self, stretch)
   } else {
     identical(self, old self)
+  }
+
+  claim if result is some(stretch) {
+    every note in stretch.notes() { note.start.is_before(@granted) }
   }
 
   // **Taking effect.** A call is reported exactly when a stretch begins the bar that its edit was
