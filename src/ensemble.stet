@@ -238,7 +238,7 @@ fn Ensemble.next_bar_of(self, names: [Name]) -> Bar {
 // ## Edits
 
 // Has each voice switch to its part at the first bar that none of them has begun, and returns that
-// bar. If this fails partway, the draft is dropped, and so no voice switches.
+// bar.
 pub fn Ensemble.set(edit self, edit tx: Tx, caller: ClientId, tag: Name, parts: [Part]) -> Bar {
   // **Together.** Every voice that's named switches at the bar that the caller is told, and had not
   // begun that bar.
@@ -264,17 +264,12 @@ pub fn Ensemble.set(edit self, edit tx: Tx, caller: ClientId, tag: Name, parts: 
     }
   }
 
+  // **Mistakes.** An edit that's refused changes nothing, and only these are refused.
+  claim if fails { identical(self, old self) }
+  claim succeeds == (old self).can_switch(parts.map(part => part.voice))
+
   names = parts.map(part => part.voice)
-  for i, name in names {
-    invariant every j in 0..i {
-      @streams.has(names[j]) and every k in 0..j { names[k] != names[j] }
-    }
-
-    if not @streams.has(name) { fail Refusal.not_open(name) }
-    if names[..i].has(name) { fail Refusal.named_twice(name) }
-  }
-
-  bar = @next_bar_of(names)
+  bar = @check_switch(names)
   call = @calls.begin(caller, tag, bar, names)
   for at, part in parts {
     invariant every done in parts[..at] {
@@ -292,6 +287,35 @@ pub fn Ensemble.set(edit self, edit tx: Tx, caller: ClientId, tag: Name, parts: 
     replaced =
       @streams.at_to_edit(part.voice).voice.schedule(Edit { call, bar, pattern: part.pattern })
     for earlier in replaced { @calls.settle(edit tx, earlier, part.voice, :replaced) }
+  }
+
+  bar
+}
+
+// The voices are all open, none is named twice, and each has room for one more edit.
+spec fn Ensemble.can_switch(self, names: [Name]) -> Bool {
+  (every j in 0..names.size {
+    @streams.has(names[j]) and every i in 0..j { names[i] != names[j] }
+  }) and every name in names { @streams.at(name).voice.has_room_for(@next_bar_of(names)) }
+}
+
+// Returns the bar at which these voices can switch.
+fn Ensemble.check_switch(self, names: [Name]) -> Bar {
+  claim succeeds == @can_switch(names)
+  claim if succeeds { result == @next_bar_of(names) }
+
+  for i, name in names {
+    invariant every j in 0..i {
+      @streams.has(names[j]) and every k in 0..j { names[k] != names[j] }
+    }
+
+    if not @streams.has(name) { fail Refusal.not_open(name) }
+    if names[..i].has(name) { fail Refusal.named_twice(name) }
+  }
+
+  bar = @next_bar_of(names)
+  if not names.all(name => @streams.at(name).voice.has_room_for(bar)) {
+    fail Refusal.too_many_edits
   }
 
   bar

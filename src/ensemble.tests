@@ -52,6 +52,17 @@ test "a call finishes even if its edits are replaced or their voices are closed"
   expect rehearsal.finished() == ["second closed"]
 }
 
+test "an edit that's refused changes no voice, even without a draft to drop" {
+  var rehearsal = Rehearsal(0, 0)
+  for bar in 0..16 {
+    expect rehearsal.set("{bar}", ["drums", "bass"]) == bar
+    rehearsal.play("drums", 1)
+  }
+
+  expect rehearsal.set("full", ["drums", "bass"]) fails :too_many_edits
+  expect rehearsal.stage.streams.at("drums").voice.waiting.is_empty()
+}
+
 test "nothing is left behind by a client that leaves with calls unfinished" {
   var rehearsal = Rehearsal(3, 1)
   expect rehearsal.set("one", ["bass"]) == 1

@@ -26,6 +26,9 @@ pub fn is_command(line: Str) -> Bool {
 }
 
 pub fn parse_command(line: Str) -> Command fails Refusal {
+  // A mistake in any of a line's patterns refuses the whole line.
+  claim if succeeds { notation.parse never failed }
+
   words = line.words().list()
   [_, verb, ..] = words else fail Refusal.unknown_command
   if tag_of(line) is none { fail Refusal.unknown_command }

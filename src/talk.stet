@@ -5,7 +5,7 @@ import tasks
 import server/config
 import server/listener
 import ./calls { ClientId }
-import ./ensemble { Stage }
+import ./ensemble { Ensemble, Stage }
 import ./name { Name }
 import ./protocol { Command }
 import ./refusal { Refusal }
@@ -70,6 +70,9 @@ fn send_finished_calls(edit connection: listener.Connection, client: ClientId) {
 }
 
 fn answer(edit connection: listener.Connection, client: ClientId, line: Str) {
+  // A line changes nothing unless all of it has been read without a mistake.
+  claim before shared_state.change(_, _) { protocol.parse_command(line) returned _ }
+
   if line.is_blank() { return }
   tag = protocol.tag_of(line) else return refuse(edit connection, no_tag, :unknown_command)
   run(edit connection, client, tag, protocol.parse_command(line)) catch Refusal(refusal) {
@@ -78,6 +81,14 @@ fn answer(edit connection: listener.Connection, client: ClientId, line: Str) {
 }
 
 fn run(edit connection: listener.Connection, client: ClientId, tag: Name, command: Command) {
+  // A SET is one change, which has all of its parts. It's only refused if that wasn't committed.
+  claim if command is :set(_) { shared_state.change.calls.size <= 1 }
+  claim before Ensemble.set(_, _, caller, its_tag, parts) {
+    caller == client and its_tag == tag and command is :set(asked) and identical(parts, asked)
+  }
+
+  claim if command is :set(_) and fails Refusal(_) { shared_state.change never returned _ }
+
   match command {
     :open(voice, first_bar) => {
       bar = shared_state.change(Stage, (stage, _) => stage.open(client, voice, first_bar))

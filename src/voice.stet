@@ -148,6 +148,17 @@ pub fn Voice.grant(edit self, credit: Fraction) {
   @granted = @granted.plus(credit) else fail Refusal.time_out_of_range
 }
 
+// Returns whether an edit for this bar can be added. Those that it would replace don't count.
+pub fn Voice.has_room_for(self, bar: Bar) -> Bool {
+  claim result == (@waiting.size < max_waiting_edits or @waiting[max_waiting_edits - 1].bar >= bar)
+
+  @edits_before(bar) < max_waiting_edits
+}
+
+fn Voice.edits_before(self, bar: Bar) -> Int {
+  @waiting.partition_point(change => change.bar < bar)
+}
+
 // Adds an edit, and returns the calls whose edits it replaces. Those are the ones that were waiting
 // for its bar or a later one, since an older edit mustn't undo a newer one.
 pub fn Voice.schedule(edit self, take change: Edit) -> List<CallId> {
@@ -166,10 +177,12 @@ pub fn Voice.schedule(edit self, take change: Edit) -> List<CallId> {
     succeeds
   }
 
-  kept = @waiting.partition_point(earlier => earlier.bar < change.bar)
-  if kept >= max_waiting_edits { fail Refusal.too_many_edits }
+  claim succeeds == (old self).has_room_for((old change).bar)
+  claim if fails { identical(self, old self) }
 
-  replaced = @waiting.split_off(kept)
+  if not @has_room_for(change.bar) { fail Refusal.too_many_edits }
+
+  replaced = @waiting.split_off(@edits_before(change.bar))
   @waiting.push(change)
   replaced.map(earlier => earlier.call)
 }
