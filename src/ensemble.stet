@@ -1,12 +1,12 @@
 // The state that all connections share. A change runs on a draft, so if it fails or panics, the
 // state stays as it was and the other connections carry on.
 import shared_state { SharedState, Table, Tx, Visitor }
-import ./calls { Call, Calls, ClientId }
+import ./calls { Call, Calls, ClientId, Outcome }
 import ./fraction { Bar, Fraction }
 import ./name { Name }
 import ./pattern { Pattern }
 import ./refusal { Refusal }
-import ./voice { Edit, Stretch, Voice }
+import ./voice { CallId, Edit, Stretch, Voice }
 
 pub const max_voices = 4096
 pub const max_voices_per_player = 256
@@ -45,6 +45,32 @@ pub type Ensemble {
     }
   }
 
+  // **Unfinished calls.** A call waits for a voice exactly while that voice holds the call's edit,
+  // and for the same bar. So none waits for an edit that's gone, or finishes before its edits have.
+  claim every name: Name {
+    every id: CallId { @calls.awaited_bar(id, name) == @edit_for(id, name)?.bar }
+  }
+
+  // Only sending a stretch can have an edit count as playing.
+  claim every method except [advance] {
+    every name: Name {
+      every id: CallId {
+        if @calls.outcome(id, name) == :playing { (old @calls).outcome(id, name) == :playing }
+      }
+    }
+  }
+
+  // An edit doesn't change while it waits.
+  claim every method {
+    every name: Name {
+      every id: CallId {
+        if (old self).edit_for(id, name) is some(was) and @edit_for(id, name) is some(now) {
+          now == was
+        }
+      }
+    }
+  }
+
   // No id is given to two clients.
   claim every method { @last_client >= old @last_client }
 
@@ -57,6 +83,21 @@ pub fn new() -> SharedState<Ensemble> { shared_state.new(Ensemble {}, Ensemble.v
 
 pub spec fn Ensemble.is_player(self, client: ClientId, name: Name) -> Bool {
   @streams.get(name)?.player == client
+}
+
+spec fn Ensemble.edit_for(self, id: CallId, name: Name) -> Edit? {
+  (try @streams.get(name)).voice.edit_for(id)
+}
+
+// Each edit that has stopped waiting has this outcome.
+spec fn Ensemble.settles_only_as(self, was: Ensemble, outcome: Outcome) -> Bool {
+  every name: Name {
+    every id: CallId {
+      if was.calls.outcome(id, name) == :waiting {
+        @calls.outcome(id, name) == :waiting or @calls.outcome(id, name) == outcome
+      }
+    }
+  }
 }
 
 // No voice but this one has been opened, closed or changed.
@@ -87,6 +128,8 @@ pub fn Ensemble.leave(edit self, edit tx: Tx, client: ClientId) {
     }
   }
 
+  claim @settles_only_as(old self, :closed)
+
   @calls.remove_caller(client)
   names = @streams.keys_where((_, stream) => stream.player == client)
   prove every name in names { @is_player(client, name) }
@@ -95,6 +138,12 @@ pub fn Ensemble.leave(edit self, edit tx: Tx, client: ClientId) {
   }
 
   for at, name in names {
+    invariant @calls.continues(old @calls)
+    invariant @settles_only_as(old self, :closed)
+    invariant every other: Name {
+      every id: CallId { @calls.awaited_bar(id, other) == @edit_for(id, other)?.bar }
+    }
+
     invariant every other: Name {
       if names[..at].has(other) {
         not @streams.has(other)
@@ -152,7 +201,7 @@ fn Ensemble.has_room_for_voice(self, player: ClientId) -> Bool {
 pub fn Ensemble.close(edit self, edit tx: Tx, player: ClientId, name: Name) {
   claim succeeds == (old self).is_player(player, name)
   claim if succeeds { not @streams.has(name) } else { identical(self, old self) }
-  claim @keeps_other_voices(old self, name)
+  claim @keeps_other_voices(old self, name) and @settles_only_as(old self, :closed)
 
   @check_player(player, name)
   @remove(edit tx, name)
@@ -160,11 +209,10 @@ pub fn Ensemble.close(edit self, edit tx: Tx, player: ClientId, name: Name) {
 
 fn Ensemble.remove(edit self, edit tx: Tx, name: Name) {
   claim not @streams.has(name) and @keeps_other_voices(old self, name)
+  claim @settles_only_as(old self, :closed) and @calls.continues(old @calls)
 
-  for change in @streams.at(name).voice.waiting {
-    @calls.settle(edit tx, change.call, name, :closed)
-  }
-
+  waiting = @streams.at(name).voice.waiting.map(change => change.call)
+  @calls.settle_all(edit tx, waiting, name, :closed)
   @streams.remove(name)
 }
 
@@ -207,6 +255,22 @@ pub fn Ensemble.advance(edit self, edit tx: Tx, player: ClientId, name: Name) ->
     }
   }
 
+  // **Taking effect.** An edit only counts as playing once its voice has been sent the start of the
+  // call's bar, with that edit's pattern.
+  claim every other: Name {
+    every id: CallId {
+      if @calls.outcome(id, other) != (old @calls).outcome(id, other) {
+        other == name
+          and @calls.outcome(id, name) == :playing
+          and succeeds
+          and result is some(stretch)
+          and (old self).edit_for(id, name) is some(change)
+          and stretch.from.floor() == stretch.from.ceiling() == change.bar
+          and stretch.pattern == change.pattern
+      }
+    }
+  }
+
   @check_player(player, name)
   stretch = try @streams.at_to_edit(name).voice.advance()
   if stretch.started is some(call) { @calls.settle(edit tx, call, name, :playing) }
@@ -240,6 +304,8 @@ fn Ensemble.next_bar_of(self, names: [Name]) -> Bar {
 // Has each voice switch to its part at the first bar that none of them has begun, and returns that
 // bar.
 pub fn Ensemble.set(edit self, edit tx: Tx, caller: ClientId, tag: Name, parts: [Part]) -> Bar {
+  require parts.size > 0
+
   // **Together.** Every voice that's named switches at the bar that the caller is told, and had not
   // begun that bar.
   claim if succeeds {
@@ -252,7 +318,7 @@ pub fn Ensemble.set(edit self, edit tx: Tx, caller: ClientId, tag: Name, parts: 
   }
 
   // No earlier bar would do, and no other voice is touched.
-  claim if succeeds and parts.size > 0 {
+  claim if succeeds {
     any part in parts {
       (old @streams).get(part.voice) is some(was) and was.voice.next_bar() == result
     }
@@ -268,10 +334,44 @@ pub fn Ensemble.set(edit self, edit tx: Tx, caller: ClientId, tag: Name, parts: 
   claim if fails { identical(self, old self) }
   claim succeeds == (old self).can_switch(parts.map(part => part.voice))
 
+  // The call is the caller's, and each of its voices holds its part.
+  claim if succeeds {
+    @calls.call(@calls.last_id) is some(new)
+      and new.caller == caller
+      and new.tag == tag
+      and new.bar == result
+  }
+
+  claim if succeeds {
+    every part in parts {
+      @edit_for(@calls.last_id, part.voice)?.pattern == part.pattern
+    }
+  }
+
+  claim @settles_only_as(old self, :replaced)
+
   names = parts.map(part => part.voice)
   bar = @check_switch(names)
   call = @calls.begin(caller, tag, bar, names)
+  spec begun = @calls
   for at, part in parts {
+    invariant @calls.last_id == call and @calls.continues(begun)
+    invariant every done in parts[..at] { @edit_for(call, done.voice)?.pattern == done.pattern }
+    invariant every name: Name {
+      every id: CallId {
+        if names[..at].has(name) {
+          @calls.awaited_bar(id, name) == @edit_for(id, name)?.bar
+            and (id == call
+              or @edit_for(id, name) is none
+              or @edit_for(id, name) == (old self).edit_for(id, name))
+            and (@calls.outcome(id, name) == begun.outcome(id, name)
+              or @calls.outcome(id, name) == :replaced)
+        } else {
+          @calls.outcome(id, name) == begun.outcome(id, name)
+        }
+      }
+    }
+
     invariant every done in parts[..at] {
       (old @streams).get(done.voice) is some(was)
         and @streams.get(done.voice) is some(now)
@@ -286,7 +386,7 @@ pub fn Ensemble.set(edit self, edit tx: Tx, caller: ClientId, tag: Name, parts: 
 
     replaced =
       @streams.at_to_edit(part.voice).voice.schedule(Edit { call, bar, pattern: part.pattern })
-    for earlier in replaced { @calls.settle(edit tx, earlier, part.voice, :replaced) }
+    @calls.settle_all(edit tx, replaced, part.voice, :replaced)
   }
 
   bar
@@ -294,15 +394,30 @@ pub fn Ensemble.set(edit self, edit tx: Tx, caller: ClientId, tag: Name, parts: 
 
 // The voices are all open, none is named twice, and each has room for one more edit.
 spec fn Ensemble.can_switch(self, names: [Name]) -> Bool {
-  (every j in 0..names.size {
-    @streams.has(names[j]) and every i in 0..j { names[i] != names[j] }
-  }) and every name in names { @streams.at(name).voice.has_room_for(@next_bar_of(names)) }
+  every i in 0..names.size {
+    every j in 0..names.size {
+      (i == j or names[i] != names[j])
+        and @streams.get(names[i]) is some(one)
+        and @streams.get(names[j]) is some(another)
+        and one.voice.has_room_for(another.voice.next_bar())
+    }
+  }
 }
 
 // Returns the bar at which these voices can switch.
 fn Ensemble.check_switch(self, names: [Name]) -> Bar {
   claim succeeds == @can_switch(names)
-  claim if succeeds { result == @next_bar_of(names) }
+  claim if succeeds and names.size > 0 {
+    any name in names { @streams.get(name)?.voice.next_bar() == result }
+  }
+
+  claim if succeeds {
+    every name in names {
+      @streams.get(name) is some(stream)
+        and stream.voice.next_bar() <= result
+        and stream.voice.has_room_for(result)
+    }
+  }
 
   for i, name in names {
     invariant every j in 0..i {

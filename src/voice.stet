@@ -30,7 +30,9 @@ pub type Voice {
   // No edit is waiting for a bar that has begun.
   claim every change in @waiting { change.bar >= @sent.ceiling() }
   claim every j in 0..@waiting.size {
-    every i in 0..j { @waiting[i].bar < @waiting[j].bar }
+    every i in 0..j {
+      @waiting[i].bar < @waiting[j].bar and @waiting[i].call != @waiting[j].call
+    }
   }
 
   // **The whole stream.** Whatever the credits and edits were, the notes that have been sent are
@@ -76,6 +78,16 @@ pub proof fn credit_changes_no_note(a: Voice, b: Voice) {
 // for the bar that's being sent, and those after it.
 pub spec fn Voice.pattern_for(self, bar: Int) -> Frozen<Pattern> {
   @waiting.last_where(change => change.bar <= bar)?.pattern else @playing
+}
+
+// The edit of this call's that's waiting, if any.
+pub spec fn Voice.edit_for(self, call: CallId) -> Edit? {
+  claim if result is some(change) { change.call == call and @waiting.has(change) }
+  claim every change in @waiting {
+    if change.call == call { result == change }
+  }
+
+  @waiting.first_where(change => change.call == call)
 }
 
 // **Edits.** The new pattern has every bar from `first_bar` on. No earlier bar has changed, and the
@@ -163,6 +175,30 @@ fn Voice.edits_before(self, bar: Bar) -> Int {
 // for its bar or a later one, since an older edit mustn't undo a newer one.
 pub fn Voice.schedule(edit self, take change: Edit) -> List<CallId> {
   require change.bar >= @next_bar()
+  proved require @edit_for(change.call) is none
+
+  // The new edit waits, and each of the others either still waits or is reported, once.
+  claim if succeeds { @edit_for((old change).call) == old change }
+  claim if succeeds {
+    every call: CallId {
+      result.has(call)
+        == ((old self).edit_for(call) is some(earlier) and earlier.bar >= (old change).bar)
+    }
+  }
+
+  claim if succeeds {
+    every call: CallId {
+      if call != (old change).call {
+        @edit_for(call) == if result.has(call) { none } else { (old self).edit_for(call) }
+      }
+    }
+  }
+
+  claim if succeeds {
+    every j in 0..result.size {
+      every i in 0..j { result[i] != result[j] }
+    }
+  }
 
   claim if succeeds {
     @is_switched(old self, (old change).bar, (old change).pattern)
@@ -233,6 +269,10 @@ pub fn Voice.advance(edit self) -> Stretch? {
         and change.bar == stretch.from.floor()
         and change.pattern == stretch.pattern
     }
+  }
+
+  claim every call: CallId {
+    @edit_for(call) == if result?.started == call { none } else { (old self).edit_for(call) }
   }
 
   if not @sent.is_before(@granted) { return none }
