@@ -1,9 +1,10 @@
 // Follows each SET call until all of its voices are accounted for, and then holds the answer until
 // the caller's own task can send it. So no player ever waits for a performer's socket.
-import shared_state { Queue, Table, Tx, Visitor }
+import shared_state { Table, Tx, Visitor }
 import tasks
 import ./fraction { Bar }
 import ./name { Name }
+import ./outbox { Outbox }
 import ./voice { CallId }
 
 const call_finished = tasks.Notify.new()
@@ -21,9 +22,10 @@ pub spec fn Call.is_waiting(self) -> Bool {
 
 pub type Calls {
   unfinished: Table<CallId, Call> = Table(),
-  outboxes: Table<ClientId, Queue<Call>> = Table(),  // Each connected client's finished calls.
+  outboxes: Table<ClientId, Outbox> = Table(),  // Each connected client has one.
   pub readonly last_id: CallId = 0,
 
+  // Every call that has finished, as it was then.
   finished: ProofOnly<SpecMap<CallId, Call>> = proof_only(SpecMap<CallId, Call>()),
 }
   // A call is unfinished for just as long as one of its voices is waiting.
@@ -39,43 +41,25 @@ pub type Calls {
     }
   }
 
-  // A call is never forgotten, and what became of each of its edits is only decided once.
-  claim every method { @continues(old self) }
-
-// Any call that has ever been made, as it stands now.
-pub spec fn Calls.call(self, id: CallId) -> Call? { @unfinished.get(id) else @finished.get(id) }
-
-// This is none if there's no such call, or it didn't name the voice.
-pub spec fn Calls.outcome(self, id: CallId, voice: Name) -> Outcome? {
-  @call(id)?.outcomes.get(voice)
-}
-
-// The bar that a call is still waiting for this voice to begin, if any.
-pub spec fn Calls.awaited_bar(self, id: CallId, voice: Name) -> Bar? {
-  if @outcome(id, voice) == :waiting { @call(id)?.bar } else { none }
-}
-
-pub spec fn Calls.continues(self, was: Calls) -> Bool {
-  every id: CallId {
-    if was.call(id) is some(earlier) {
-      @call(id) is some(now)
-        and now.caller == earlier.caller
-        and now.tag == earlier.tag
-        and now.bar == earlier.bar
-        and every voice: Name {
-          if was.outcome(id, voice) == :waiting {
-            @outcome(id, voice) is not none
-          } else {
-            @outcome(id, voice) == was.outcome(id, voice)
-          }
-        }
+  // **Once.** A client is only handed its own calls, once they've finished, and none of them twice.
+  claim every client: ClientId {
+    if @outboxes.get(client) is some(outbox) {
+      every j, call in outbox.added {
+        call.caller == client
+          and identical(@finished.get(call.id), call)
+          and every i in 0..j { outbox.added[i].id != call.id }
+      }
     }
   }
-}
 
-pub spec fn Calls.has_same_calls(self, was: Calls) -> Bool {
-  every id: CallId { identical(@call(id), was.call(id)) }
-}
+  // A call that finishes goes to its caller's outbox, unless the caller has left.
+  claim every method { @delivers_since(old self) }
+
+  // Nothing is lost from an outbox, and only take_finished takes from it.
+  claim every method except [add_caller, remove_caller, take_finished] { @keeps_outboxes(old self) }
+
+  // A call is never forgotten, and what became of each of its edits is only decided once.
+  claim every method { @continues(old self) }
 
 pub fn Calls.new() -> Calls {
   claim every id: CallId { result.call(id) is none }
@@ -87,21 +71,22 @@ pub fn Calls.visit_tables(edit self, edit visitor: Visitor) {
   claim @has_same_calls(old self)
 
   @unfinished.visit(edit visitor)
-  @outboxes.visit_with_rows(edit visitor, Queue.visit)
+  @outboxes.visit_with_rows(edit visitor, Outbox.visit)
 }
 
 // This is woken whenever one of the client's calls finishes.
 pub fn notify_for(client: ClientId) -> tasks.Notify { call_finished.derive(client) }
 
 pub fn Calls.add_caller(edit self, client: ClientId) {
-  claim @has_same_calls(old self)
+  claim @has_same_calls(old self) and @keeps_other_outboxes(old self, client)
+  claim @outboxes.has(client)
 
-  @outboxes.put(client, Queue())
+  @outboxes.put(client, Outbox())
 }
 
 // The client's edits still take effect, though nobody is told.
 pub fn Calls.remove_caller(edit self, client: ClientId) {
-  claim @has_same_calls(old self)
+  claim @has_same_calls(old self) and @keeps_other_outboxes(old self, client)
 
   @outboxes.remove(client)
 }
@@ -139,7 +124,7 @@ pub fn Calls.settle(edit self, edit tx: Tx, id: CallId, voice: Name, outcome: Ou
   if call.outcomes.any((_, each) => each is :waiting) { return }
 
   if edit @outboxes.get_to_edit(call.caller) is some(outbox) {
-    outbox.push_back(call)
+    outbox.add(call)
     tx.wake_all(notify_for(call.caller))
   }
 
@@ -156,10 +141,98 @@ pub fn Calls.settle_all(edit self, edit tx: Tx, ids: [CallId], voice: Name, outc
 
   for at, id in ids {
     invariant @last_id == old @last_id and @continues(old self)
+    invariant @delivers_since(old self) and @keeps_outboxes(old self)
     invariant @has_settled(old self, ids[..at], voice, outcome)
 
     @settle(edit tx, id, voice, outcome)
   }
+}
+
+pub fn Calls.has_finished(self, client: ClientId) -> Bool {
+  claim @outboxes.get(client) is some(outbox) and result == (outbox.taken() < outbox.added.size)
+
+  not @outboxes.at(client).is_empty()
+}
+
+pub fn Calls.take_finished(edit self, client: ClientId) -> Call? {
+  claim @has_same_calls(old self) and @keeps_other_outboxes(old self, client)
+  claim (old @outboxes).get(client) is some(was)
+    and @outboxes.get(client) is some(now)
+    and identical(result, was.added.get(was.taken()))
+    and identical(now.added, was.added)
+    and now.taken() == was.taken() + if result is none { 0 } else { 1 }
+
+  claim if result is some(call) {
+    call.caller == client and identical(@call(call.id), call) and not call.is_waiting()
+  }
+
+  @outboxes.at_to_edit(client).take_next()
+}
+
+pub fn Calls.is_empty(self) -> Bool { @unfinished.is_empty() and @outboxes.is_empty() }
+
+// ## Terms for the claims
+
+// Any call that has ever been made, as it stands now.
+pub spec fn Calls.call(self, id: CallId) -> Call? { @unfinished.get(id) else @finished.get(id) }
+
+// This is none if there's no such call, or it didn't name the voice.
+pub spec fn Calls.outcome(self, id: CallId, voice: Name) -> Outcome? {
+  @call(id)?.outcomes.get(voice)
+}
+
+// The bar that a call is still waiting for this voice to begin, if any.
+pub spec fn Calls.awaited_bar(self, id: CallId, voice: Name) -> Bar? {
+  if @outcome(id, voice) == :waiting { @call(id)?.bar } else { none }
+}
+
+pub spec fn Calls.continues(self, was: Calls) -> Bool {
+  every id: CallId {
+    if was.call(id) is some(earlier) {
+      @call(id) is some(now)
+        and now.caller == earlier.caller
+        and now.tag == earlier.tag
+        and now.bar == earlier.bar
+        and every voice: Name {
+          if was.outcome(id, voice) == :waiting {
+            @outcome(id, voice) is not none
+          } else {
+            @outcome(id, voice) == was.outcome(id, voice)
+          }
+        }
+    }
+  }
+}
+
+spec fn Calls.delivers_since(self, was: Calls) -> Bool {
+  every id: CallId {
+    if not was.finished.has(id)
+        and @finished.get(id) is some(call)
+        and was.outboxes.has(call.caller) {
+      @outboxes.get(call.caller) is some(outbox) and any added in outbox.added { added.id == id }
+    }
+  }
+}
+
+spec fn Calls.keeps_outboxes(self, was: Calls) -> Bool {
+  every client: ClientId {
+    @outboxes.has(client) == was.outboxes.has(client)
+      and if was.outboxes.get(client) is some(earlier) and @outboxes.get(client) is some(now) {
+        now.taken() == earlier.taken()
+          and now.added.size >= earlier.added.size
+          and every i in 0..earlier.added.size { identical(now.added[i], earlier.added[i]) }
+      }
+  }
+}
+
+spec fn Calls.keeps_other_outboxes(self, was: Calls, client: ClientId) -> Bool {
+  every other: ClientId {
+    if other != client { identical(@outboxes.get(other), was.outboxes.get(other)) }
+  }
+}
+
+pub spec fn Calls.has_same_calls(self, was: Calls) -> Bool {
+  every id: CallId { identical(@call(id), was.call(id)) }
 }
 
 // These calls now have this outcome for the voice, and every other outcome is as it was.
@@ -177,13 +250,3 @@ pub spec fn Calls.has_settled(
     }
   }
 }
-
-pub fn Calls.has_finished(self, client: ClientId) -> Bool { not @outboxes.at(client).is_empty() }
-
-pub fn Calls.take_finished(edit self, client: ClientId) -> Call? {
-  claim @has_same_calls(old self)
-
-  @outboxes.at_to_edit(client).pop_front()
-}
-
-pub fn Calls.is_empty(self) -> Bool { @unfinished.is_empty() and @outboxes.is_empty() }

@@ -439,5 +439,9 @@ fn Ensemble.check_switch(self, names: [Name]) -> Bar {
 pub fn Ensemble.has_finished_call(self, client: ClientId) -> Bool { @calls.has_finished(client) }
 
 pub fn Ensemble.take_finished_call(edit self, client: ClientId) -> Call? {
+  claim if result is some(call) {
+    call.caller == client and identical(@calls.call(call.id), call) and not call.is_waiting()
+  }
+
   @calls.take_finished(client)
 }
