@@ -76,6 +76,9 @@ fn parse_part(text: Str) -> Part fails Refusal {
 // ## Replies
 
 pub fn note_lines(tag: Str, voice: Name, notes: [Note]) -> Text {
+  claim result.bytes
+    == notes.flat_map(note => "{tag} NOTE {voice} {note.start} {note.length} {note.sound}\n".bytes)
+
   var lines = ""
   for note in notes {
     lines.add("{tag} NOTE {voice} {note.start} {note.length} {note.sound}\n")
@@ -86,6 +89,13 @@ pub fn note_lines(tag: Str, voice: Name, notes: [Note]) -> Text {
 
 // The last line of a SET's reply.
 pub fn finished_line(call: Call) -> Text {
+  // It says OK only if every one of the call's voices has played the edit.
+  claim if every _, outcome in call.outcomes { outcome is :playing } {
+    result == "{call.tag} OK {call.bar}\n"
+  } else {
+    result.starts_with("{call.tag} MISSED {call.bar} ")
+  }
+
   if call.outcomes.all((_, outcome) => outcome is :playing) { return "{call.tag} OK {call.bar}\n" }
 
   outcomes = call.outcomes.map((voice, outcome) => "{voice}={outcome.name}")

@@ -4,11 +4,12 @@ import shared_state
 import tasks
 import server/config
 import server/listener
-import ./calls { ClientId }
+import ./calls { Call, ClientId }
 import ./ensemble { Ensemble, Stage }
 import ./name { Name }
 import ./protocol { Command }
 import ./refusal { Refusal }
+import ./voice { Stretch }
 
 const max_line_size = 8192
 
@@ -30,6 +31,9 @@ fn leave(client: ClientId) {
 }
 
 pub fn handle_connection(edit connection: listener.Connection) {
+  // A connection only ever acts as the client that it joined as.
+  claim before answer(_, id, _) { last Ensemble.join returned joined and id == joined }
+
   connection.mark_idle()
   first_line = connection.read_line(max_line_size).utf8_lossy()
 
@@ -64,12 +68,29 @@ fn has_finished_call(client: ClientId) -> Bool {
 }
 
 fn send_finished_calls(edit connection: listener.Connection, client: ClientId) {
+  // A SET is only answered with a call that was just taken from this client's outbox.
+  claim before Ensemble.take_finished_call(_, caller) { caller == client }
+  claim before protocol.finished_line(call) {
+    last shared_state.change<Ensemble, Call?>(_, _) returned some(taken) and identical(call, taken)
+  }
+
+  claim if succeeds {
+    protocol.finished_line.calls.size == shared_state.change<Ensemble, Call?>.calls.size - 1
+  }
+
   while shared_state.change(Stage, (stage, _) => stage.take_finished_call(client)) is some(call) {
     connection.send(protocol.finished_line(call))
   }
 }
 
 fn answer(edit connection: listener.Connection, client: ClientId, line: Str) {
+  // A call only acts as this client.
+  claim before Ensemble.open(_, player, _, _) { player == client }
+  claim before Ensemble.grant(_, player, _, _) { player == client }
+  claim before Ensemble.advance(_, _, player, _) { player == client }
+  claim before Ensemble.close(_, _, player, _) { player == client }
+  claim Ensemble.leave never called
+
   // A line changes nothing unless all of it has been read without a mistake.
   claim before shared_state.change(_, _) { protocol.parse_command(line) returned _ }
 
@@ -88,6 +109,13 @@ fn run(edit connection: listener.Connection, client: ClientId, tag: Name, comman
   }
 
   claim if command is :set(_) and fails Refusal(_) { shared_state.change never returned _ }
+
+  // A CREDIT grants what was asked for, and spends it all before it finishes.
+  claim before Ensemble.grant(_, _, name, credit) {
+    command is :credit(voice, amount) and name == voice and credit == amount
+  }
+
+  claim if succeeds and command is :credit(voice, _) { stream(_, client, tag, voice) returned _ }
 
   match command {
     :open(voice, first_bar) => {
@@ -116,6 +144,21 @@ fn run(edit connection: listener.Connection, client: ClientId, tag: Name, comman
 // Spends all of a voice's credit. It goes a bar at a time, so that a long grant holds only one
 // bar's notes, and an edit can still reach the bars that it hasn't sent.
 fn stream(edit connection: listener.Connection, client: ClientId, tag: Name, voice: Name) {
+  // The notes that are written are those of the stretch that was just taken, and each stretch is
+  // written once.
+  claim before protocol.note_lines(_, _, notes) {
+    last shared_state.change<Ensemble, Stretch?>(_, _) returned some(stretch)
+      and notes == stretch.notes()
+  }
+
+  claim after protocol.note_lines(_, _, _) returned lines {
+    listener.Connection.send(_, lines.bytes) called
+  }
+
+  claim if succeeds {
+    protocol.note_lines.calls.size == shared_state.change<Ensemble, Stretch?>.calls.size - 1
+  }
+
   loop {
     stretch =
       shared_state.change(Stage, (stage, tx) => stage.advance(edit tx, client, voice)) else return
