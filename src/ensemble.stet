@@ -118,14 +118,21 @@ pub fn Ensemble.join(edit self) -> ClientId {
   @last_client
 }
 
-pub fn Ensemble.leave(edit self, edit tx: Tx, client: ClientId) {
-  // All of the client's voices are closed, and no others are touched.
-  claim every name: Name {
-    if (old self).is_player(client, name) {
-      not @streams.has(name)
-    } else {
-      identical(@streams.get(name), (old @streams).get(name))
+// Call this until it returns true. Each call closes just one of the client's voices, since a change
+// copies every call that it settles, and all of a player's may not fit in a connection's memory.
+pub fn Ensemble.leave(edit self, edit tx: Tx, client: ClientId) -> Bool {
+  claim if result {
+    every name: Name { not @is_player(client, name) }
+  } else {
+    any name: Name {
+      (old self).is_player(client, name) and not @streams.has(name)
     }
+  }
+
+  // No other player's voice is touched.
+  claim every name: Name {
+    identical(@streams.get(name), (old @streams).get(name))
+      or ((old self).is_player(client, name) and not @streams.has(name))
   }
 
   claim @settles_only_as(old self, :closed)
@@ -137,23 +144,9 @@ pub fn Ensemble.leave(edit self, edit tx: Tx, client: ClientId) {
     if @is_player(client, name) { names.has(name) }
   }
 
-  for at, name in names {
-    invariant @calls.continues(old @calls)
-    invariant @settles_only_as(old self, :closed)
-    invariant every other: Name {
-      every id: CallId { @calls.awaited_bar(id, other) == @edit_for(id, other)?.bar }
-    }
-
-    invariant every other: Name {
-      if names[..at].has(other) {
-        not @streams.has(other)
-      } else {
-        identical(@streams.get(other), (old @streams).get(other))
-      }
-    }
-
-    @remove(edit tx, name)
-  }
+  first = names.first() else return true
+  @remove(edit tx, first)
+  false
 }
 
 // ## Streams
@@ -209,7 +202,7 @@ pub fn Ensemble.close(edit self, edit tx: Tx, player: ClientId, name: Name) {
 
 fn Ensemble.remove(edit self, edit tx: Tx, name: Name) {
   claim not @streams.has(name) and @keeps_other_voices(old self, name)
-  claim @settles_only_as(old self, :closed) and @calls.continues(old @calls)
+  claim @settles_only_as(old self, :closed)
 
   waiting = @streams.at(name).voice.waiting.map(change => change.call)
   @calls.settle_all(edit tx, waiting, name, :closed)

@@ -67,6 +67,6 @@ test "nothing is left behind by a client that leaves with calls unfinished" {
   var rehearsal = Rehearsal(3, 1)
   expect rehearsal.set("one", ["bass"]) == 1
   expect rehearsal.set("both", ["drums", "bass"]) == 3
-  rehearsal.stage.leave(edit rehearsal.tx, rehearsal.client)
+  while not rehearsal.stage.leave(edit rehearsal.tx, rehearsal.client) {}
   expect rehearsal.stage.streams.is_empty() and rehearsal.stage.calls.is_empty()
 }

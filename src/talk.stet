@@ -27,7 +27,9 @@ pub const options: listener.Options = listener.Options {
 unique type Client { id: ClientId } cleanup leave(id)
 
 fn leave(client: ClientId) {
-  shared_state.change(Stage, (stage, tx) => stage.leave(edit tx, client))
+  claim last shared_state.change<Ensemble, Bool>(_, _) returned true
+
+  while not shared_state.change(Stage, (stage, tx) => stage.leave(edit tx, client)) {}
 }
 
 pub fn handle_connection(edit connection: listener.Connection) {

@@ -104,6 +104,47 @@ fn check_full_memory(port: net.Port) {
   panic("the server's memory never filled")
 }
 
+// Six players of 256 voices each, whose names are short enough for one SET to have them all.
+type Crowd { players: List<Client>, names: List<Text> }
+
+fn Crowd.new(port: net.Port) -> Crowd {
+  letters = "abcdefghijklmnopqrstuvwxyzABCDEFGHIJKLMNOPQRSTUVWXYZ".char_list()
+  names = List.filled_by(6 * 256, n => "{letters[n / letters.size]}{letters[n % letters.size]}")
+  var players = List.filled_by(6, _ => Client(port))
+  for n, name in names { players[n / 256].call("1 OPEN {name} 0", "1 OK 0") }
+  Crowd { players, names }
+}
+
+// Leaves 256 calls unfinished, each of which names the whole crowd and waits only for one of the
+// soloist's voices. Together they're larger than a connection's memory.
+fn make_wide_calls(crowd: Crowd, edit soloist: Client, edit performer: Client) {
+  everyone = crowd.names.map(name => "{name}=a").join(";")
+  for v in 0..256 {
+    soloist.call("1 OPEN solo{v} 0", "1 OK 0")
+    performer.call("{v} SET solo{v}=a;{everyone}", "{v} WAIT 0")
+  }
+
+  performer.call("last SET {everyone}", "last WAIT 0")
+}
+
+// Reads the answers to those calls, in any order.
+fn expect_wide_calls_missed(crowd: Crowd, edit performer: Client, outcome: Str) {
+  others = crowd.names.map(name => "{name}=replaced").join(" ")
+  answers = List.filled_by(256, _ => performer.connection.read_line(4 * max_line_size).utf8_lossy())
+  expected = List.filled_by(256, v => "{v} MISSED 0 solo{v}={outcome} {others}")
+  if answers.sorted() != expected.sorted() { panic("the wide calls weren't each {outcome} once") }
+}
+
+// However much is waiting for a player, its voices close and the calls finish when it disconnects.
+fn check_leaving_wide_calls(port: net.Port) {
+  crowd = Crowd(port)
+  var soloist = Client(port), performer = Client(port)
+  make_wide_calls(crowd, edit soloist, edit performer)
+  _ = take soloist
+  expect_wide_calls_missed(crowd, edit performer, "closed")
+  performer.call("1 OPEN solo0 0", "1 OK 0")
+}
+
 fn with_server<E>(check: fn(net.Port) fails E) {
   program = Env.get("PROGRAM") else panic("PROGRAM isn't set")
   port = settings.port("PORT") else panic("PORT isn't set")
@@ -130,4 +171,5 @@ fn main() {
   with_server(port => check_largest_patterns(port))
   with_server(port => check_most_voices(port))
   with_server(port => check_full_memory(port))
+  with_server(port => check_leaving_wide_calls(port))
 }
