@@ -323,3 +323,13 @@ test "a shutdown says goodbye, and doesn't wait for an idle client" with scenari
     expect receive("ann") == ["* BYE the server is shutting down"]
   })
 }
+
+test "a shutdown answers an edit that has already arrived" with scenarios {
+  with_server(() => {
+    expect send("ann", "1 OPEN drums") == ["1 OK 0"]
+    _ = write_bytes("ann", "2 SET drums = bd\n3 SET drums = sn\n", 0s)
+    send_sigterm()
+    expect receive("ann")
+      == ["2 WAIT 0", "3 WAIT 0", "2 MISSED 0 drums=replaced", "* BYE the server is shutting down"]
+  })
+}

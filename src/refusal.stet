@@ -13,6 +13,7 @@ pub type Refusal =
   | named_twice(Name)
   | too_many_voices
   | too_many_edits
+  | replaces_too_much
   | too_much_credit
   | time_out_of_range
   | out_of_memory
@@ -30,6 +31,7 @@ pub fn Refusal.describe(self) -> Text {
     :named_twice(voice) => "syntax {voice} is named twice"
     :too_many_voices => "limit too many voices are open"
     :too_many_edits => "limit too many edits are waiting for one voice"
+    :replaces_too_much => "limit that would replace too many edits at once"
     :too_much_credit => "limit that's too much credit for one call"
     :time_out_of_range => "limit the stream would end up too late, or at too fine a fraction"
     :out_of_memory => "limit the server has no room for more patterns"

@@ -5,13 +5,15 @@ import tasks
 import server/config
 import server/listener
 import ./calls { Call, ClientId }
-import ./ensemble { Ensemble, Stage }
+import ./ensemble { Ensemble, Part, Stage }
+import ./fraction { Bar }
 import ./name { Name }
 import ./protocol { Command }
 import ./refusal { Refusal }
 import ./voice { Stretch }
 
 const max_line_size = 8192
+const max_memory = 16 << 20
 
 // The tag of a line that doesn't answer any call.
 const no_tag = "*"
@@ -20,7 +22,7 @@ pub const options: listener.Options = listener.Options {
   read_timeout: 60s,
   shutdown_timeout: 4s,
   files_per_connection: 0,
-  limits: tasks.Limits { cpu: :per_slice(10s), memory: 16 << 20 },
+  limits: tasks.Limits { cpu: :per_slice(10s), memory: max_memory },
 }
 
 // However the connection ends, even in a panic, dropping this closes the client's voices.
@@ -104,13 +106,17 @@ fn answer(edit connection: listener.Connection, client: ClientId, line: Str) {
 }
 
 fn run(edit connection: listener.Connection, client: ClientId, tag: Name, command: Command) {
-  // A SET is one change, which has all of its parts. It's only refused if that wasn't committed.
+  // A SET is one change, which has all of its parts.
   claim if command is :set(_) { shared_state.change.calls.size <= 1 }
   claim before Ensemble.set(_, _, caller, its_tag, parts) {
     caller == client and its_tag == tag and command is :set(asked) and identical(parts, asked)
   }
 
-  claim if command is :set(_) and fails Refusal(_) { shared_state.change never returned _ }
+  // It's only refused if that wasn't committed. If it ran out of memory, the runtime says whether
+  // it was.
+  claim if command is :set(_) and fails Refusal(refusal) and refusal is not :replaces_too_much {
+    shared_state.change never returned _
+  }
 
   // A CREDIT grants what was asked for, and spends it all before it finishes.
   claim before Ensemble.grant(_, _, name, credit) {
@@ -135,11 +141,23 @@ fn run(edit connection: listener.Connection, client: ClientId, tag: Name, comman
     }
     :set(parts) => {
       if not config.has_memory_for_growth() { fail Refusal.out_of_memory }
-      bar = shared_state.change(Stage, (stage, tx) => stage.set(edit tx, client, tag, parts))
+      bar = switch_voices(client, tag, parts)
 
       // The call finishes later. Meanwhile this client may be the one that has to grant credit.
       connection.send("{tag} WAIT {bar}\n")
     }
+  }
+}
+
+// A change copies every call whose edit it replaces, which can take more memory than a connection
+// has. So it gets a task of its own, and running out refuses the call rather than disconnecting.
+fn switch_voices(client: ClientId, tag: Name, parts: [Part]) -> Bar {
+  limits = tasks.Limits { memory: max_memory }
+  tasks.isolated(limits, count_frozen: false, count_nested: false, () => {
+    shared_state.change(Stage, (stage, tx) => stage.set(edit tx, client, tag, parts))
+  }) catch tasks.StopReport(report) {
+    if report.reason is :memory and not report.had_side_effect { fail Refusal.replaces_too_much }
+    fail listener.EndReason.aborted
   }
 }
 
