@@ -228,6 +228,28 @@ test "a player that stops reading holds up nobody, and its unsent bars can be ed
   })
 }
 
+test "an edit that races with a disconnect is refused or missed, and is answered once"
+    with scenarios {
+  with_server(() => {
+    _ = send("player", "1 OPEN drums\n2 OPEN bass")
+    _ = send("ann", "1 OPEN keys")
+    replies = simulate(only: [], () => tasks.map_index(2, i => {
+      if i == 0 { return send("ann", "2 SET keys = c4; drums = bd; bass = c2") }
+      close("player")
+      []
+    }))
+
+    lines = replies[0] + send("ann", "3 CREDIT keys 1")
+    expect lines == ["2 ERR not-open drums has no player", "3 OK 1"]
+      or lines == [
+        "2 WAIT 0",
+        "3 NOTE keys 0 1 c4",
+        "2 MISSED 0 keys=playing drums=closed bass=closed",
+        "3 OK 1",
+      ]
+  })
+}
+
 // ## Against a model
 
 // Returns the client that acted, and the lines that it got.
@@ -310,6 +332,39 @@ test "later bad lines are refused, and the client keeps its voices" with scenari
     expect send("ann", "4 CLOSE {"x".repeat(9000)}") == ["4 ERR limit the line is too long"]
     wait(24h)
     expect send("ann", "5 CLOSE drums") == ["5 OK"]
+  })
+}
+
+test "a malformed call is refused, and changes nothing" with scenarios {
+  (line, refusal) = each(
+    ("4", "a tag and a command, as in: 1 OPEN drums"),
+    ("4 OPEN", "OPEN voice [bar]"),
+    ("4 OPEN bass 1 2", "OPEN voice [bar]"),
+    ("4 OPEN bass 1/2", "OPEN voice [bar]"),
+    ("4 OPEN bass 1000000001", "OPEN voice [bar]"),
+    ("4 CREDIT drums", "CREDIT voice bars, such as 1/4"),
+    ("4 CREDIT drums 1 2", "CREDIT voice bars, such as 1/4"),
+    ("4 CREDIT drums 1/0", "CREDIT voice bars, such as 1/4"),
+    ("4 CLOSE drums bass", "CLOSE voice"),
+    ("4 SET", "SET voice = pattern, with a semicolon before each further voice"),
+    ("4 SET drums", "SET voice = pattern, with a semicolon before each further voice"),
+  )
+  with_server(() => {
+    _ = send("ann", "1 OPEN drums\n2 SET drums = bd\n3 CREDIT drums 1")
+    expect send("ann", line) == ["4 ERR syntax expected {refusal}"]
+    expect send("ann", "5 CREDIT drums 1\n6 OPEN bass")
+      == ["5 NOTE drums 1 1 bd", "5 OK 2", "6 OK 2"]
+  })
+}
+
+test "a call's answer doesn't wait for the rest of a line that its caller has begun"
+    with scenarios {
+  with_server(() => {
+    _ = send("player", "1 OPEN drums")
+    expect lines_of(write_bytes("ann", "1 SET drums = bd\n2 SET dr", 1s).bytes()) == ["1 WAIT 0"]
+    _ = send("player", "2 CREDIT drums 1")
+    expect receive("ann") == ["1 OK 0"]
+    expect send("ann", "ums = sn") == ["2 WAIT 1"]
   })
 }
 

@@ -104,6 +104,30 @@ fn check_full_memory(port: net.Port) {
   panic("the server's memory never filled")
 }
 
+// A long credit lets other clients in between its bars, even if it never has to wait for its
+// socket. Work takes no time on the simulated network, so only the built server can show this.
+fn check_busy_player(port: net.Port) {
+  var player = Client(port), performer = Client(port)
+  player.call("1 OPEN busy 0", "1 OK 0")
+  performer.call("1 SET busy = ~*9999", "1 WAIT 0")
+  for _ in 0..256 { player.send("2 CREDIT busy 1024") }
+  player.connection.flush()
+  _ = performer.read_to("1 OK 0")
+
+  // A new voice starts at the busy one's next bar, which should seldom be the end of a credit.
+  bars = List.filled_by(8, v => {
+    performer.send("2 OPEN new{v}")
+    reply = performer.connection.read_line(max_line_size).utf8_lossy()
+    reply.trim_prefix("2 OK ").to_int() else panic("got {reply}")
+  })
+
+  if bars.all(bar => bar % 1024 == 0) { panic("others only got in at bars {bars}") }
+
+  performer.send("3 SET busy = ~")
+  performer.connection.flush()
+  for credit in 1..=256 { _ = player.read_to("2 OK {credit * 1024}") }
+}
+
 // Six players of 256 voices each, whose names are short enough for one SET to have them all.
 type Crowd { players: List<Client>, names: List<Text> }
 
@@ -183,6 +207,7 @@ fn main() {
   with_server(port => check_largest_patterns(port))
   with_server(port => check_most_voices(port))
   with_server(port => check_full_memory(port))
+  with_server(port => check_busy_player(port))
   with_server(port => check_leaving_wide_calls(port))
   with_server(port => check_replacing_wide_calls(port))
 }
