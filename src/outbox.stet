@@ -49,18 +49,5 @@ pub fn Outbox.take_next(edit self) -> Call? {
   claim identical(result, @added.get((old self).taken())) and identical(@added, old @added)
   claim @taken() == (old self).taken() + if result is none { 0 } else { 1 }
 
-  if @queue.is_empty() { return none }
-
-  spec before = @queue
-  spec taken = @taken()
-  prove identical(before.get(0), @added[taken])
-  next = @queue.pop_front()
-  prove @queue.size() == before.size() - 1
-  prove every at in taken + 1..@added.size {
-    identical(@queue.get(at - (taken + 1)), @added[at])
-  } by {
-    prove identical(before.get(at - taken), @added[at])
-  }
-
-  next
+  if @queue.is_empty() { none } else { @queue.pop_front() }
 }

@@ -99,7 +99,6 @@ fn measure(node: Node) -> Extent fails Excess {
     }
     :layers(nodes) => {
       inner = measure_each(nodes)
-      proof covers_all(nodes, inner)
       (inner.sum(each => each.steps), finest(inner))
     }
     :repeat(repeated, times) => {
@@ -113,8 +112,6 @@ fn measure(node: Node) -> Extent fails Excess {
     }
   }
 
-  prove parts_of(node) <= parts by { cases node }
-  prove steps_of(node) <= inner_steps + 1 by { cases node }
   if inner_steps >= max_steps { fail Excess.too_many_steps }
   Extent { steps: inner_steps + 1, parts: Denominator.of(parts) else fail Excess.too_fine }
 }
@@ -125,11 +122,7 @@ fn measure_each(nodes: [Node]) -> List<Extent> fails Excess {
   }
 
   var extents = List<Extent>()
-  for at, node in nodes {
-    invariant extents.size == at and every i in 0..at { extents[i].covers(nodes[i]) }
-
-    extents.push(measure(node))
-  }
+  for node in nodes { extents.push(measure(node)) }
 
   extents
 }
@@ -292,11 +285,6 @@ pub proof fn whole_bar_has_every_note(pattern: Pattern, bar: Bar) {
   require bar < fraction.max_bar
 
   claim pattern.notes_between(fraction.bars(bar), fraction.bars(bar + 1)) == pattern.notes_in(bar)
-
-  filter_all(
-    pattern.notes_in(bar),
-    note => note.starts_within(fraction.bars(bar), fraction.bars(bar + 1)),
-  )
 }
 
 // **Splitting.** Asking for a stretch of a bar in two pieces gives the same notes, in the same

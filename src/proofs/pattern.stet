@@ -39,8 +39,6 @@ proof fn rotating_keeps_beats(has_beat: [Bool], rotation: Int) {
   claim beats_before(has_beat, rotation, has_beat.size) == euclid.beats_in(has_beat)
 
   beats_wrap_round(has_beat, rotation, has_beat.size)
-  spec first = rotation % has_beat.size
-  prove has_beat == has_beat[..first] + has_beat[first..]
 }
 
 proof fn beats_wrap_round(has_beat: [Bool], rotation: Int, end: Int) {
@@ -51,16 +49,5 @@ proof fn beats_wrap_round(has_beat: [Bool], rotation: Int, end: Int) {
   claim beats_before(has_beat, rotation, end)
     == euclid.beats_in((has_beat[first..] + has_beat[..first])[..end])
 
-  if end > 0 {
-    beats_wrap_round(has_beat, rotation, end - 1)
-    spec rotated = has_beat[first..] + has_beat[..first]
-    prove (end - 1 + rotation) % has_beat.size
-      == if first + end - 1 < has_beat.size {
-        first + end - 1
-      } else {
-        first + end - 1 - has_beat.size
-      }
-
-    prove rotated[end - 1] == has_beat[(end - 1 + rotation) % has_beat.size]
-  }
+  if end > 0 { beats_wrap_round(has_beat, rotation, end - 1) }
 }

@@ -28,14 +28,11 @@ proof fn stretch_follows_score(history: History, stretch: Stretch) {
 
   // The earlier bars are wholly before both ends of the stretch.
   score_ends_by(next.first_bar, earlier_patterns, stretch.from)
-  score_ends_by(next.first_bar, earlier_patterns, stretch.to)
   all_before(earlier, current, stretch.from)
   all_before(earlier, current, stretch.to)
   prove history.notes == earlier + starting_before(current, stretch.from) by {
     if bar == stretch.from.ceiling() {
-      prove history.patterns == earlier_patterns
       filter_none(current, note => note.start.is_before(stretch.from))
-      all_before(earlier, [], stretch.from)
     }
   }
 
@@ -57,9 +54,6 @@ proof fn all_before(earlier: [Note], later: [Note], end: Fraction) {
   require every note in earlier { note.start.is_before(end) }
 
   claim starting_before(earlier + later, end) == earlier + starting_before(later, end)
-
-  filter_join(earlier, later, note => note.start.is_before(end))
-  filter_all(earlier, note => note.start.is_before(end))
 }
 
 proof fn one_more_piece(notes: [Note], from: Fraction, to: Fraction) {
@@ -71,5 +65,4 @@ proof fn one_more_piece(notes: [Note], from: Fraction, to: Fraction) {
   spec zero = fraction.bars(0)
   pattern.pieces_join(notes, zero, from, to)
   filter_same(notes, note => note.starts_within(zero, from), note => note.start.is_before(from))
-  filter_same(notes, note => note.starts_within(zero, to), note => note.start.is_before(to))
 }
