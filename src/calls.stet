@@ -87,6 +87,7 @@ pub fn Calls.add_caller(edit self, client: ClientId) {
 // The client's edits still take effect, though nobody is told.
 pub fn Calls.remove_caller(edit self, client: ClientId) {
   claim @has_same_calls(old self) and @keeps_other_outboxes(old self, client)
+  claim not @outboxes.has(client)
 
   @outboxes.remove(client)
 }
