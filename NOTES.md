@@ -4,6 +4,7 @@
 - **When has a change taken effect?** The server has no clock, so it's taken to be when the stream is first sent some of the change's bar. That's ahead of the sound by however much credit the player holds. A call for several voices finishes when the last of them gets there, so a stalled stream keeps it waiting.
 - **What if two edits of a voice are waiting at once?** The one that was made later wins, from its own bar on. If that leaves the earlier one no bar to play in, its caller is told that it was replaced. The other voices of that earlier call still switch.
 - **Does a voice outlive its stream?** No. "Each voice is a stream", so a voice has to be opened before it's edited, and its pattern goes when it's closed or its player disconnects. Nothing is saved across a restart.
+- **May a voice be opened far ahead of the others?** Yes, at any bar. But a voice that's opened with no bar then starts there too, and a call that names it waits for that bar. At bar 1,000,000,000, where time ends, such a call can only be replaced or closed.
 - **Who may edit a voice?** The spec has no accounts, so anyone who can connect may.
 
 ## Rules that must always hold
