@@ -81,8 +81,8 @@ fn check_most_voices(port: net.Port) {
   }
 }
 
-// Once patterns have filled the server's memory, it refuses more, and what's there still plays.
-fn check_full_memory(port: net.Port) {
+// Gives voices long patterns until the server refuses one, and returns their players.
+fn fill_memory(port: net.Port) -> List<Client> {
   var clients = List<Client>()
   pattern = "a ".repeat(4000)
   for c in 0..8 {
@@ -93,15 +93,19 @@ fn check_full_memory(port: net.Port) {
       reply = clients[c].connection.read_line(max_line_size).utf8_lossy()
       if reply == "2 WAIT 0" { continue }
       if reply != "2 ERR limit the server has no room for more patterns" { panic("got {reply}") }
-
-      clients[0].send("3 CREDIT full0.0 1")
-      notes = clients[0].read_to("2 OK 0") + clients[0].read_to("3 OK 1")
-      if notes != 4000 { panic("a full server sent {notes} notes") }
-      return
+      return clients
     }
   }
 
   panic("the server's memory never filled")
+}
+
+// Once patterns have filled the server's memory, it refuses more, and what's there still plays.
+fn check_full_memory(port: net.Port) {
+  var clients = fill_memory(port)
+  clients[0].send("3 CREDIT full0.0 1")
+  notes = clients[0].read_to("2 OK 0") + clients[0].read_to("3 OK 1")
+  if notes != 4000 { panic("a full server sent {notes} notes") }
 }
 
 // A long credit lets other clients in between its bars, even if it never has to wait for its
@@ -181,14 +185,47 @@ fn check_replacing_wide_calls(port: net.Port) {
   expect_wide_calls_missed(crowd, edit performer, "replaced")
 }
 
-fn with_server<E>(check: fn(net.Port) fails E) {
+// Opens the voice `solo`, and has as many calls wait for it as can. Each is for a different bar,
+// names the whole crowd, and waits for no other voice. They're tagged with their bars.
+fn queue_wide_calls(crowd: Crowd, edit soloist: Client, edit performer: Client) {
+  everyone = crowd.names.map(name => "{name}=a").join(";")
+  soloist.call("1 OPEN solo 0", "1 OK 0")
+  performer.call("1 OPEN lead 0", "1 OK 0")
+  for bar in 0..16 {
+    performer.call("{bar} SET solo=a;lead=~;{everyone}", "{bar} WAIT {bar}")
+    performer.call("move CREDIT lead 1", "move OK {bar + 1}")
+  }
+
+  performer.call("last SET {everyone}", "last WAIT 0")
+}
+
+fn expect_queued_calls_missed(crowd: Crowd, edit performer: Client, outcome: Str) {
+  others = crowd.names.map(name => "{name}=replaced").join(" ")
+  for bar in 0..16 {
+    _ = performer.read_to("{bar} MISSED {bar} solo={outcome} lead=playing {others}")
+  }
+}
+
+// A player's voices close when it disconnects, even if patterns have filled the server.
+fn check_leaving_full_server(port: net.Port) {
+  crowd = Crowd(port)
+  var soloist = Client(port), performer = Client(port)
+  queue_wide_calls(crowd, edit soloist, edit performer)
+  fillers = fill_memory(port)
+  _ = take soloist
+  expect_queued_calls_missed(crowd, edit performer, "closed")
+  performer.call("1 OPEN solo 0", "1 OK 0")
+  _ = take fillers
+}
+
+fn with_server<E>(memory: Setting = "128M", check: fn(net.Port) fails E) {
   program = Env.get("PROGRAM") else panic("PROGRAM isn't set")
   port = settings.port("PORT") else panic("PORT isn't set")
   command = exec.any_program(program, ["--listen", "127.0.0.1:{port}"])
   start = exec.Start {
     output: :pipe,
     error: :inherit,
-    settings: [exec.EnvVar { name: "STET_MEMORY", value: "128M" }],
+    settings: [exec.EnvVar { name: "STET_MEMORY", value: memory }],
   }
 
   :started(server) = exec.start(command, start) else panic("the server didn't start")
@@ -210,4 +247,5 @@ fn main() {
   with_server(port => check_busy_player(port))
   with_server(port => check_leaving_wide_calls(port))
   with_server(port => check_replacing_wide_calls(port))
+  with_server("64M", port => check_leaving_full_server(port))
 }
