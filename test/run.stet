@@ -192,28 +192,38 @@ fn queue_wide_calls(crowd: Crowd, edit soloist: Client, edit performer: Client) 
   soloist.call("1 OPEN solo 0", "1 OK 0")
   performer.call("1 OPEN lead 0", "1 OK 0")
   for bar in 0..16 {
-    performer.call("{bar} SET solo=a;lead=~;{everyone}", "{bar} WAIT {bar}")
+    performer.call("{bar} SET solo=a*9999;lead=~;{everyone}", "{bar} WAIT {bar}")
     performer.call("move CREDIT lead 1", "move OK {bar + 1}")
   }
 
   performer.call("last SET {everyone}", "last WAIT 0")
 }
 
-fn expect_queued_calls_missed(crowd: Crowd, edit performer: Client, outcome: Str) {
-  others = crowd.names.map(name => "{name}=replaced").join(" ")
-  for bar in 0..16 {
-    _ = performer.read_to("{bar} MISSED {bar} solo={outcome} lead=playing {others}")
-  }
-}
+// Every way that a voice's waiting edits can end without a SET.
+type Ending = disconnect | close | play
 
-// A player's voices close when it disconnects, even if patterns have filled the server.
-fn check_leaving_full_server(port: net.Port) {
+// A full server only refuses SET. Everything else still works, even where it costs the most.
+fn check_ending_on_full_server(port: net.Port, ending: Ending) {
   crowd = Crowd(port)
   var soloist = Client(port), performer = Client(port)
   queue_wide_calls(crowd, edit soloist, edit performer)
   fillers = fill_memory(port)
-  _ = take soloist
-  expect_queued_calls_missed(crowd, edit performer, "closed")
+  match ending {
+    :disconnect => { _ = take soloist }
+    :close => soloist.call("2 CLOSE solo", "2 OK")
+    :play => {
+      soloist.send("2 CREDIT solo 16")
+      if soloist.read_to("2 OK 16") != 16 * 9999 { panic("a full server lost some notes") }
+      soloist.call("3 CLOSE solo", "3 OK")
+    }
+  }
+
+  outcome = if ending is :play { "playing" } else { "closed" }
+  others = crowd.names.map(name => "{name}=replaced").join(" ")
+  for bar in 0..16 {
+    _ = performer.read_to("{bar} MISSED {bar} solo={outcome} lead=playing {others}")
+  }
+
   performer.call("1 OPEN solo 0", "1 OK 0")
   _ = take fillers
 }
@@ -247,5 +257,10 @@ fn main() {
   with_server(port => check_busy_player(port))
   with_server(port => check_leaving_wide_calls(port))
   with_server(port => check_replacing_wide_calls(port))
-  with_server("64M", port => check_leaving_full_server(port))
+  memories: List<Setting> = ["48M", "64M", "128M"]
+  for memory in memories {
+    for ending in Ending.all {
+      with_server(memory, port => check_ending_on_full_server(port, ending))
+    }
+  }
 }
