@@ -140,13 +140,19 @@ fn run(edit connection: listener.Connection, client: ClientId, tag: Name, comman
       connection.send("{tag} OK\n")
     }
     :set(parts) => {
-      if not config.has_memory_for_growth() { fail Refusal.out_of_memory }
+      if not has_memory_for_patterns() { fail Refusal.out_of_memory }
       bar = switch_voices(client, tag, parts)
 
       // The call finishes later. Meanwhile this client may be the one that has to grant credit.
       connection.send("{tag} WAIT {bar}\n")
     }
   }
+}
+
+// Patterns mustn't take the memory that the listener has counted on for its connections. Playing
+// and closing a voice need some too, and neither of those can be refused.
+fn has_memory_for_patterns() -> Bool {
+  config.has_memory_for_growth(options.effective_max_connections() * options.memory_per_connection)
 }
 
 // A change copies every call whose edit it replaces, which can take more memory than a connection

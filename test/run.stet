@@ -255,8 +255,8 @@ fn main() {
   with_server(port => check_most_voices(port))
   with_server(port => check_full_memory(port))
   with_server(port => check_busy_player(port))
-  with_server(port => check_leaving_wide_calls(port))
-  with_server(port => check_replacing_wide_calls(port))
+  with_server("256M", port => check_leaving_wide_calls(port))
+  with_server("256M", port => check_replacing_wide_calls(port))
   memories: List<Setting> = ["48M", "64M", "128M"]
   for memory in memories {
     for ending in Ending.all {
