@@ -132,6 +132,44 @@ fn check_busy_player(port: net.Port) {
   for credit in 1..=256 { _ = player.read_to("2 OK {credit * 1024}") }
 }
 
+// The tag, the name and the sound are as long as they can be, and so are the times.
+const long_tag = "t".repeat(32)
+const long_sound = "s".repeat(32)
+const late_bar = 999_990_000
+
+// A player whose one voice has the longest bars that there are to send.
+type LoudPlayer { client: Client, voice: Text, bar: Int = late_bar }
+
+fn LoudPlayer.new(port: net.Port, number: Int) -> LoudPlayer {
+  var player = LoudPlayer { client: Client(port), voice: number.zero_pad(32) }
+  player.client.call("1 OPEN {player.voice} {late_bar}", "1 OK {late_bar}")
+  player.client.call("2 SET {player.voice} = {long_sound}*9999", "2 WAIT {late_bar}")
+  player
+}
+
+// Grants far more credit than its socket has room for, and reads nothing.
+fn LoudPlayer.stall(edit self) {
+  @client.send("{long_tag} CREDIT {@voice} 1024")
+  @client.connection.flush()
+}
+
+fn LoudPlayer.play_bar(edit self) {
+  @client.send("{long_tag} CREDIT {@voice} 1")
+  var notes = if @bar == late_bar { @client.read_to("2 OK {late_bar}") } else { 0 }
+  @bar += 1
+  notes += @client.read_to("{long_tag} OK {@bar}")
+  if notes != 9999 { panic("bar {@bar - 1} had {notes} notes") }
+}
+
+// Players that stop reading don't cost another player its stream.
+fn check_stalled_players(port: net.Port) {
+  var player = LoudPlayer(port, 0), others = List.filled_by(48, n => LoudPlayer(port, n + 1))
+  for edit other in others {
+    other.stall()
+    player.play_bar()
+  }
+}
+
 // Six players of 256 voices each, whose names are short enough for one SET to have them all.
 type Crowd { players: List<Client>, names: List<Text> }
 
@@ -257,6 +295,7 @@ fn main() {
   with_server(port => check_busy_player(port))
   with_server("256M", port => check_leaving_wide_calls(port))
   with_server("256M", port => check_replacing_wide_calls(port))
+  with_server("64M", port => check_stalled_players(port))
   memories: List<Setting> = ["48M", "64M", "128M"]
   for memory in memories {
     for ending in Ending.all {
