@@ -36,6 +36,20 @@ fn Client.call(edit self, line: Str, expected: Str) {
   if @read_to(expected) != 0 { panic("{line} got notes") }
 }
 
+// Returns the first line of the reply.
+fn Client.ask(edit self, line: Str) -> Text {
+  @send(line)
+  @connection.read_line(max_line_size).utf8_lossy()
+}
+
+// Returns false if the server's memory is full. Otherwise the edit has to wait for `bar`.
+fn Client.try_set(edit self, voice: Str, pattern: Str, bar: Int) -> Bool {
+  reply = @ask("2 SET {voice} = {pattern}")
+  if reply == "2 ERR limit the server has no room for more patterns" { return false }
+  if reply != "2 WAIT {bar}" { panic("got {reply}") }
+  true
+}
+
 // Plays a pattern in the last bars of time, where the numbers are largest.
 fn check_pattern(edit client: Client, pattern: Str, bars: Int, notes_per_bar: Int) {
   first = 1_000_000_000 - bars
@@ -81,20 +95,12 @@ fn check_most_voices(port: net.Port) {
   }
 }
 
-// Gives voices long patterns until the server refuses one, and returns their players.
-fn fill_memory(port: net.Port) -> List<Client> {
-  var clients = List<Client>()
+// Opens voices and gives them long patterns, until the server refuses one.
+fn fill_memory(edit client: Client) {
   pattern = "a ".repeat(4000)
-  for c in 0..8 {
-    clients.push(Client(port))
-    for v in 0..256 {
-      clients[c].call("1 OPEN full{c}.{v} 0", "1 OK 0")
-      clients[c].send("2 SET full{c}.{v} = {pattern}")
-      reply = clients[c].connection.read_line(max_line_size).utf8_lossy()
-      if reply == "2 WAIT 0" { continue }
-      if reply != "2 ERR limit the server has no room for more patterns" { panic("got {reply}") }
-      return clients
-    }
+  for v in 0..256 {
+    client.call("1 OPEN full{v} 0", "1 OK 0")
+    if not client.try_set("full{v}", pattern, 0) { return }
   }
 
   panic("the server's memory never filled")
@@ -102,9 +108,10 @@ fn fill_memory(port: net.Port) -> List<Client> {
 
 // Once patterns have filled the server's memory, it refuses more, and what's there still plays.
 fn check_full_memory(port: net.Port) {
-  var clients = fill_memory(port)
-  clients[0].send("3 CREDIT full0.0 1")
-  notes = clients[0].read_to("2 OK 0") + clients[0].read_to("3 OK 1")
+  var client = Client(port)
+  fill_memory(edit client)
+  client.send("3 CREDIT full0 1")
+  notes = client.read_to("2 OK 0") + client.read_to("3 OK 1")
   if notes != 4000 { panic("a full server sent {notes} notes") }
 }
 
@@ -120,8 +127,7 @@ fn check_busy_player(port: net.Port) {
 
   // A new voice starts at the busy one's next bar, which should seldom be the end of a credit.
   bars = List.filled_by(8, v => {
-    performer.send("2 OPEN new{v}")
-    reply = performer.connection.read_line(max_line_size).utf8_lossy()
+    reply = performer.ask("2 OPEN new{v}")
     reply.trim_prefix("2 OK ").to_int() else panic("got {reply}")
   })
 
@@ -130,44 +136,6 @@ fn check_busy_player(port: net.Port) {
   performer.send("3 SET busy = ~")
   performer.connection.flush()
   for credit in 1..=256 { _ = player.read_to("2 OK {credit * 1024}") }
-}
-
-// The tag, the name and the sound are as long as they can be, and so are the times.
-const long_tag = "t".repeat(32)
-const long_sound = "s".repeat(32)
-const late_bar = 999_990_000
-
-// A player whose one voice has the longest bars that there are to send.
-type LoudPlayer { client: Client, voice: Text, bar: Int = late_bar }
-
-fn LoudPlayer.new(port: net.Port, number: Int) -> LoudPlayer {
-  var player = LoudPlayer { client: Client(port), voice: number.zero_pad(32) }
-  player.client.call("1 OPEN {player.voice} {late_bar}", "1 OK {late_bar}")
-  player.client.call("2 SET {player.voice} = {long_sound}*9999", "2 WAIT {late_bar}")
-  player
-}
-
-// Grants far more credit than its socket has room for, and reads nothing.
-fn LoudPlayer.stall(edit self) {
-  @client.send("{long_tag} CREDIT {@voice} 1024")
-  @client.connection.flush()
-}
-
-fn LoudPlayer.play_bar(edit self) {
-  @client.send("{long_tag} CREDIT {@voice} 1")
-  var notes = if @bar == late_bar { @client.read_to("2 OK {late_bar}") } else { 0 }
-  @bar += 1
-  notes += @client.read_to("{long_tag} OK {@bar}")
-  if notes != 9999 { panic("bar {@bar - 1} had {notes} notes") }
-}
-
-// Players that stop reading don't cost another player its stream.
-fn check_stalled_players(port: net.Port) {
-  var player = LoudPlayer(port, 0), others = List.filled_by(48, n => LoudPlayer(port, n + 1))
-  for edit other in others {
-    other.stall()
-    player.play_bar()
-  }
 }
 
 // Six players of 256 voices each, whose names are short enough for one SET to have them all.
@@ -243,9 +211,9 @@ type Ending = disconnect | close | play
 // A full server only refuses SET. Everything else still works, even where it costs the most.
 fn check_ending_on_full_server(port: net.Port, ending: Ending) {
   crowd = Crowd(port)
-  var soloist = Client(port), performer = Client(port)
+  var soloist = Client(port), performer = Client(port), filler = Client(port)
   queue_wide_calls(crowd, edit soloist, edit performer)
-  fillers = fill_memory(port)
+  fill_memory(edit filler)
   match ending {
     :disconnect => { _ = take soloist }
     :close => soloist.call("2 CLOSE solo", "2 OK")
@@ -263,7 +231,69 @@ fn check_ending_on_full_server(port: net.Port, ending: Ending) {
   }
 
   performer.call("1 OPEN solo 0", "1 OK 0")
-  _ = take fillers
+}
+
+// The tag, the name and the sound are as long as they can be, and so are the times.
+const long_tag = "t".repeat(32)
+const long_sound = "s".repeat(32)
+const late_bar = 999_990_000
+
+// A player whose one voice has the longest bars that there are to send.
+type LoudPlayer { client: Client, voice: Text, bar: Int = late_bar }
+
+// Returns none if the server has no room for another connection, or for its pattern.
+fn join_loudly(port: net.Port, number: Int) -> LoudPlayer? {
+  var client = Client(port)
+  voice = number.zero_pad(32)
+  reply = client.ask("1 OPEN {voice} {late_bar}")
+  if reply == "* BYE the server is full" { return none }
+  if reply != "1 OK {late_bar}" { panic("got {reply}") }
+
+  if not client.try_set(voice, "{long_sound}*9999", late_bar) { return none }
+  LoudPlayer { client, voice }
+}
+
+// Grants far more credit than its socket has room for, and reads nothing. The further calls fill
+// the connection's input as well.
+fn LoudPlayer.stall(edit self) {
+  @client.connection.send("{long_tag} CREDIT {@voice} 1024\n".repeat(400))
+  @client.connection.flush()
+}
+
+fn LoudPlayer.play_bar(edit self) {
+  @client.send("{long_tag} CREDIT {@voice} 1")
+  var notes = if @bar == late_bar { @client.read_to("2 OK {late_bar}") } else { 0 }
+  @bar += 1
+  notes += @client.read_to("{long_tag} OK {@bar}")
+  if notes != 9999 { panic("bar {@bar - 1} had {notes} notes") }
+}
+
+// Whatever the server lets in, it can carry. With all the connections and patterns that it accepts,
+// and all but a few of its players stalled, those few can still play and close their voices, and
+// nobody is disconnected.
+fn check_stalled_players(port: net.Port) {
+  crowd = Crowd(port)
+  var soloist = Client(port), performer = Client(port), filler = Client(port)
+  queue_wide_calls(crowd, edit soloist, edit performer)
+
+  var others = List<LoudPlayer>()
+  while join_loudly(port, others.size) is some(other) { others.push(other) }
+  if others.size < 48 {
+    panic("the server only had room for {others.size} more players")
+  }
+
+  var player = others.remove(0)
+  fill_memory(edit filler)
+
+  for edit other in others {
+    other.stall()
+    player.play_bar()
+  }
+
+  soloist.call("2 CLOSE solo", "2 OK")
+  for other in others {
+    soloist.call("3 OPEN {other.voice}", "3 ERR already-open {other.voice} has a player")
+  }
 }
 
 fn with_server<E>(memory: Setting = "128M", check: fn(net.Port) fails E) {
@@ -295,11 +325,12 @@ fn main() {
   with_server(port => check_busy_player(port))
   with_server("256M", port => check_leaving_wide_calls(port))
   with_server("256M", port => check_replacing_wide_calls(port))
-  with_server("64M", port => check_stalled_players(port))
   memories: List<Setting> = ["48M", "64M", "128M"]
   for memory in memories {
     for ending in Ending.all {
       with_server(memory, port => check_ending_on_full_server(port, ending))
     }
   }
+
+  with_server("64M", port => check_stalled_players(port))
 }
