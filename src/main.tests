@@ -73,6 +73,15 @@ test "a new voice joins the others at their next bar, unless its player chooses"
   })
 }
 
+test "a bar that's sent in several batches has each of its notes once, in order" with scenarios {
+  beats = each(1000, 3000, 4999)
+  with_server(() => {
+    _ = send("ann", "1 OPEN drums\n2 SET drums = <a b c>*{beats}")
+    lines = send("ann", "3 CREDIT drums 1/3\n3 CREDIT drums 5/3")
+    expect sounds_in(lines) == List<Text>.filled_by(2 * beats, i => ["a", "b", "c"][i % 3])
+  })
+}
+
 // ## Edits
 
 test "an edit waits for the next bar, and its call finishes when that bar is sent" with scenarios {

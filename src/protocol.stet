@@ -7,6 +7,7 @@ import ./name { Name }
 import ./notation
 import ./pattern { Note }
 import ./refusal { Refusal }
+import ./voice { Stretch }
 
 const set_usage = "SET voice = pattern, with a semicolon before each further voice"
 
@@ -75,16 +76,37 @@ fn parse_part(text: Str) -> Part fails Refusal {
 
 // ## Replies
 
-pub fn note_lines(tag: Str, voice: Name, notes: [Note]) -> Text {
-  claim result.bytes
-    == notes.flat_map(note => "{tag} NOTE {voice} {note.start} {note.length} {note.sound}\n".bytes)
+// A connection holds a batch for as long as its player doesn't read. With its last line, one stays
+// under 64 KB, above which the listener may give a player just 2 s to read it.
+const batch_size = 60 << 10
 
+// The lines for a run of a stretch's notes. `next` is the note that follows them, if any does.
+pub data Batch { lines: Text, next: Size? }
+
+// Returns the batch that begins with the stretch's note number `first`. It plays the stretch again
+// each time, since a long bar's notes take too much memory to keep while a player is slow.
+pub fn batch_of(tag: Str, voice: Name, stretch: Stretch, first: Size) -> Batch {
+  spec all = stretch.notes()
+  proved require first <= all.size
+
+  claim if result.next is some(next) { first < next < all.size }
+  claim result.lines.bytes == lines_for(tag, voice, all[first..result.next else all.size])
+
+  notes = stretch.notes()
   var lines = ""
-  for note in notes {
+  for at in first..notes.size {
+    invariant lines.bytes == lines_for(tag, voice, notes[first..at])
+
+    if lines.size >= batch_size { return Batch { lines, next: at } }
+    note = notes[at]
     lines.add("{tag} NOTE {voice} {note.start} {note.length} {note.sound}\n")
   }
 
-  lines
+  Batch { lines, next: none }
+}
+
+spec fn lines_for(tag: Str, voice: Name, notes: [Note]) -> [u8] {
+  notes.flat_map(note => "{tag} NOTE {voice} {note.start} {note.length} {note.sound}\n".bytes)
 }
 
 // The last line of a SET's reply.

@@ -22,6 +22,7 @@ pub const options: listener.Options = listener.Options {
   read_timeout: 60s,
   shutdown_timeout: 4s,
   files_per_connection: 0,
+  memory_per_connection: 256 << 10,  // A stalled player holds a batch of notes, and its buffers.
   limits: tasks.Limits { cpu: :per_slice(10s), memory: max_memory },
 }
 
@@ -167,31 +168,66 @@ fn switch_voices(client: ClientId, tag: Name, parts: [Part]) -> Bar {
   }
 }
 
-// Spends all of a voice's credit. It goes a bar at a time, so that a long grant holds only one
-// bar's notes, and an edit can still reach the bars that it hasn't sent.
+// Spends all of a voice's credit. It goes a bar at a time, so that an edit can still reach the bars
+// that a long grant hasn't sent.
 fn stream(edit connection: listener.Connection, client: ClientId, tag: Name, voice: Name) {
   // The notes that are written are those of the stretch that was just taken, and each stretch is
   // written once.
-  claim before protocol.note_lines(_, _, notes) {
-    last shared_state.change<Ensemble, Stretch?>(_, _) returned some(stretch)
-      and notes == stretch.notes()
-  }
-
-  claim after protocol.note_lines(_, _, _) returned lines {
-    listener.Connection.send(_, lines.bytes) called
+  claim before send_notes(_, _, _, stretch) {
+    last shared_state.change<Ensemble, Stretch?>(_, _) returned some(taken)
+      and identical(stretch, taken)
   }
 
   claim if succeeds {
-    protocol.note_lines.calls.size == shared_state.change<Ensemble, Stretch?>.calls.size - 1
+    send_notes.calls.size == shared_state.change<Ensemble, Stretch?>.calls.size - 1
   }
 
   loop {
     stretch =
       shared_state.change(Stage, (stage, tx) => stage.advance(edit tx, client, voice)) else return
-    connection.send(protocol.note_lines(tag, voice, stretch.notes()))
+    send_notes(edit connection, tag, voice, stretch)
     send_finished_calls(edit connection, client)
-    if not tasks.yield_now() { fail listener.EndReason.aborted }
+    let_others_run()
   }
+}
+
+fn send_notes(edit connection: listener.Connection, tag: Name, voice: Name, stretch: Stretch) {
+  // Each batch begins where the last one ended, until there are no more notes.
+  claim before protocol.batch_of(its_tag, its_voice, its_stretch, first) {
+    its_tag == tag
+      and its_voice == voice
+      and identical(its_stretch, stretch)
+      and if protocol.batch_of.calls.size == 0 {
+        first == 0
+      } else {
+        last protocol.batch_of returned batch and batch.next == first
+      }
+  }
+
+  claim if succeeds { last protocol.batch_of returned batch and batch.next is none }
+
+  // Each is sent once, before the next is made.
+  claim before listener.Connection.send(_, bytes) {
+    last protocol.batch_of returned batch
+      and bytes == batch.lines.bytes
+      and listener.Connection.send.calls.size == protocol.batch_of.calls.size - 1
+  }
+
+  claim if succeeds {
+    listener.Connection.send.calls.size == protocol.batch_of.calls.size
+  }
+
+  var first: Size = 0
+  loop {
+    batch = protocol.batch_of(tag, voice, stretch, first)
+    connection.send(batch.lines)
+    first = batch.next else return
+    let_others_run()
+  }
+}
+
+fn let_others_run() {
+  if not tasks.yield_now() { fail listener.EndReason.aborted }
 }
 
 fn refuse(edit connection: listener.Connection, tag: Str, refusal: Refusal) {

@@ -332,5 +332,5 @@ fn main() {
     }
   }
 
-  with_server("64M", port => check_stalled_players(port))
+  with_server("48M", port => check_stalled_players(port))
 }
