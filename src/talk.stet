@@ -30,6 +30,8 @@ pub const options: listener.Options = listener.Options {
 unique type Client { id: ClientId } cleanup leave(id)
 
 fn leave(client: ClientId) {
+  claim before Ensemble.leave(_, _, leaver) { leaver == client }
+  claim last Ensemble.leave returned true
   claim last shared_state.change<Ensemble, Bool>(_, _) returned true
 
   while not shared_state.change(Stage, (stage, tx) => stage.leave(edit tx, client)) {}
@@ -79,8 +81,18 @@ fn send_finished_calls(edit connection: listener.Connection, client: ClientId) {
     last shared_state.change<Ensemble, Call?>(_, _) returned some(taken) and identical(call, taken)
   }
 
-  claim if succeeds {
+  // Each call that's taken is answered once, before the next is taken, until none is left.
+  claim before protocol.finished_line(_) {
     protocol.finished_line.calls.size == shared_state.change<Ensemble, Call?>.calls.size - 1
+  }
+
+  claim after protocol.finished_line(_) returned line {
+    listener.Connection.send(_, line.bytes) called
+  }
+
+  claim if succeeds {
+    last shared_state.change<Ensemble, Call?>(_, _) returned none
+      and protocol.finished_line.calls.size == shared_state.change<Ensemble, Call?>.calls.size - 1
   }
 
   while shared_state.change(Stage, (stage, _) => stage.take_finished_call(client)) is some(call) {
@@ -99,6 +111,14 @@ fn answer(edit connection: listener.Connection, client: ClientId, line: Str) {
   // A line changes nothing unless all of it has been read without a mistake.
   claim before shared_state.change(_, _) { protocol.parse_command(line) returned _ }
 
+  // A line that has been read is carried out once, as it was read.
+  claim before run(_, _, _, command) {
+    last protocol.parse_command(line) returned asked and identical(command, asked)
+  }
+
+  claim run.calls.size <= 1
+  claim protocol.parse_command never returned _ or run called
+
   if line.is_blank() { return }
   tag = protocol.tag_of(line) else return refuse(edit connection, no_tag, :unknown_command)
   run(edit connection, client, tag, protocol.parse_command(line)) catch Refusal(refusal) {
@@ -107,6 +127,28 @@ fn answer(edit connection: listener.Connection, client: ClientId, line: Str) {
 }
 
 fn run(edit connection: listener.Connection, client: ClientId, tag: Name, command: Command) {
+  // OPEN and CLOSE act on the voice that was asked for.
+  claim before Ensemble.open(_, _, name, bar) {
+    command is :open(voice, first_bar) and name == voice and bar == first_bar
+  }
+
+  claim before Ensemble.close(_, _, _, name) { command is :close(voice) and name == voice }
+
+  // A call only succeeds if it was carried out, and it's only refused by the ensemble's rules or
+  // for lack of memory.
+  claim if succeeds {
+    match command {
+      :open(_, _) => Ensemble.open returned _
+      :credit(_, _) => Ensemble.grant returned _
+      :close(_) => Ensemble.close returned _
+      :set(_) => Ensemble.set returned _
+    }
+  }
+
+  claim if fails Refusal(refusal) and refusal is not :replaces_too_much {
+    shared_state.change failed _ or has_memory_for_patterns returned false
+  }
+
   // A SET is one change, which has all of its parts.
   claim if command is :set(_) { shared_state.change.calls.size <= 1 }
   claim before Ensemble.set(_, _, caller, its_tag, parts) {
@@ -171,15 +213,21 @@ fn switch_voices(client: ClientId, tag: Name, parts: [Part]) -> Bar {
 // Spends all of a voice's credit. It goes a bar at a time, so that an edit can still reach the bars
 // that a long grant hasn't sent.
 fn stream(edit connection: listener.Connection, client: ClientId, tag: Name, voice: Name) {
-  // The notes that are written are those of the stretch that was just taken, and each stretch is
-  // written once.
-  claim before send_notes(_, _, _, stretch) {
-    last shared_state.change<Ensemble, Stretch?>(_, _) returned some(taken)
+  // Each of this voice's stretches is written once, under the call's tag and the voice's name,
+  // before the next is taken. That goes on until there are no more.
+  claim before Ensemble.advance(_, _, _, name) { name == voice }
+  claim before send_notes(_, its_tag, its_voice, stretch) {
+    its_tag == tag
+      and its_voice == voice
+      and last shared_state.change<Ensemble, Stretch?>(_, _) returned some(taken)
       and identical(stretch, taken)
+      and send_notes.calls.size == shared_state.change<Ensemble, Stretch?>.calls.size - 1
   }
 
   claim if succeeds {
-    send_notes.calls.size == shared_state.change<Ensemble, Stretch?>.calls.size - 1
+    last shared_state.change<Ensemble, Stretch?>(_, _) returned none
+      and send_notes.calls.size == shared_state.change<Ensemble, Stretch?>.calls.size - 1
+      and send_notes never failed
   }
 
   loop {
