@@ -16,6 +16,8 @@ proof fn reducing_leaves_no_factor(numerator: Int, denominator: Int, divisor: In
     if a % factor == 0 and b % factor == 0 {
       spec larger = factor * divisor
       divides_sum(larger, -(numerator / denominator), denominator, numerator)
+
+      // A common divisor divides the greatest one, which a larger number can't.
       prove divisor % larger == 0
     }
   }
