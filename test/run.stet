@@ -193,16 +193,18 @@ fn check_replacing_wide_calls(port: net.Port) {
 
 // Opens the voice `solo`, and has as many calls wait for it as can. Each is for a different bar,
 // names the whole crowd, and waits for no other voice. They're tagged with their bars.
-fn queue_wide_calls(crowd: Crowd, edit soloist: Client, edit performer: Client) {
+fn queue_wide_calls(port: net.Port, crowd: Crowd, edit soloist: Client, edit performer: Client) {
   everyone = crowd.names.map(name => "{name}=a").join(";")
   soloist.call("1 OPEN solo 0", "1 OK 0")
   performer.call("1 OPEN lead 0", "1 OK 0")
   for bar in 0..16 {
     performer.call("{bar} SET solo=a*9999;lead=~;{everyone}", "{bar} WAIT {bar}")
     performer.call("move CREDIT lead 1", "move OK {bar + 1}")
-  }
 
-  performer.call("last SET {everyone}", "last WAIT 0")
+    // The crowd's edits are replaced as it goes, so that a small server has room for them.
+    var guest = Client(port)
+    guest.call("1 SET {everyone}", "1 WAIT 0")
+  }
 }
 
 // Every way that a voice's waiting edits can end without a SET.
@@ -212,7 +214,7 @@ type Ending = disconnect | close | play
 fn check_ending_on_full_server(port: net.Port, ending: Ending) {
   crowd = Crowd(port)
   var soloist = Client(port), performer = Client(port), filler = Client(port)
-  queue_wide_calls(crowd, edit soloist, edit performer)
+  queue_wide_calls(port, crowd, edit soloist, edit performer)
   fill_memory(edit filler)
   match ending {
     :disconnect => { _ = take soloist }
@@ -274,7 +276,7 @@ fn LoudPlayer.play_bar(edit self) {
 fn check_stalled_players(port: net.Port) {
   crowd = Crowd(port)
   var soloist = Client(port), performer = Client(port), filler = Client(port)
-  queue_wide_calls(crowd, edit soloist, edit performer)
+  queue_wide_calls(port, crowd, edit soloist, edit performer)
 
   var others = List<LoudPlayer>()
   while join_loudly(port, others.size) is some(other) { others.push(other) }
@@ -294,6 +296,34 @@ fn check_stalled_players(port: net.Port) {
   for other in others {
     soloist.call("3 OPEN {other.voice}", "3 ERR already-open {other.voice} has a player")
   }
+}
+
+// Takes every connection, pattern and voice that the server still has room for, and has all of the
+// new players in the middle of their longest bars. That's when they hold the most memory.
+fn fill_server(port: net.Port, edit filler: Client) -> List<LoudPlayer> {
+  var others = List<LoudPlayer>()
+  while join_loudly(port, others.size) is some(other) { others.push(other) }
+  fill_memory(edit filler)
+  for edit other in others {
+    for v in 0..256 {
+      reply = other.client.ask("1 OPEN {other.voice[4..]}.{v.zero_pad(3)} 0")
+      if reply == "1 ERR limit too many voices are open" { break }
+      if reply != "1 OK 0" { panic("got {reply}") }
+    }
+  }
+
+  for edit other in others { other.stall() }
+  for edit other in others { _ = other.client.connection.read_line(max_line_size) }
+  others
+}
+
+fn check_closing_on_busy_server(port: net.Port) {
+  crowd = Crowd(port)
+  var soloist = Client(port), performer = Client(port), filler = Client(port)
+  queue_wide_calls(port, crowd, edit soloist, edit performer)
+  others = fill_server(port, edit filler)
+  soloist.call("2 CLOSE solo", "2 OK")
+  _ = take others
 }
 
 fn with_server<E>(memory: Setting = "128M", check: fn(net.Port) fails E) {
@@ -333,4 +363,5 @@ fn main() {
   }
 
   with_server("48M", port => check_stalled_players(port))
+  with_server("20M", port => check_closing_on_busy_server(port))
 }
