@@ -207,34 +207,6 @@ fn queue_wide_calls(port: net.Port, crowd: Crowd, edit soloist: Client, edit per
   }
 }
 
-// Every way that a voice's waiting edits can end without a SET.
-type Ending = disconnect | close | play
-
-// A full server only refuses SET. Everything else still works, even where it costs the most.
-fn check_ending_on_full_server(port: net.Port, ending: Ending) {
-  crowd = Crowd(port)
-  var soloist = Client(port), performer = Client(port), filler = Client(port)
-  queue_wide_calls(port, crowd, edit soloist, edit performer)
-  fill_memory(edit filler)
-  match ending {
-    :disconnect => { _ = take soloist }
-    :close => soloist.call("2 CLOSE solo", "2 OK")
-    :play => {
-      soloist.send("2 CREDIT solo 16")
-      if soloist.read_to("2 OK 16") != 16 * 9999 { panic("a full server lost some notes") }
-      soloist.call("3 CLOSE solo", "3 OK")
-    }
-  }
-
-  outcome = if ending is :play { "playing" } else { "closed" }
-  others = crowd.names.map(name => "{name}=replaced").join(" ")
-  for bar in 0..16 {
-    _ = performer.read_to("{bar} MISSED {bar} solo={outcome} lead=playing {others}")
-  }
-
-  performer.call("1 OPEN solo 0", "1 OK 0")
-}
-
 // The tag, the name and the sound are as long as they can be, and so are the times.
 const long_tag = "t".repeat(32)
 const long_sound = "s".repeat(32)
@@ -270,6 +242,12 @@ fn LoudPlayer.play_bar(edit self) {
   if notes != 9999 { panic("bar {@bar - 1} had {notes} notes") }
 }
 
+fn expect_connected(edit asker: Client, players: [LoudPlayer]) {
+  for player in players {
+    asker.call("3 OPEN {player.voice}", "3 ERR already-open {player.voice} has a player")
+  }
+}
+
 // Whatever the server lets in, it can carry. With all the connections and patterns that it accepts,
 // and all but a few of its players stalled, those few can still play and close their voices, and
 // nobody is disconnected.
@@ -293,9 +271,7 @@ fn check_stalled_players(port: net.Port) {
   }
 
   soloist.call("2 CLOSE solo", "2 OK")
-  for other in others {
-    soloist.call("3 OPEN {other.voice}", "3 ERR already-open {other.voice} has a player")
-  }
+  expect_connected(edit soloist, others)
 }
 
 // Takes every connection, pattern and voice that the server still has room for, and has all of the
@@ -317,13 +293,34 @@ fn fill_server(port: net.Port, edit filler: Client) -> List<LoudPlayer> {
   others
 }
 
-fn check_closing_on_busy_server(port: net.Port) {
+// Every way that a voice's waiting edits can end without a SET.
+type Ending = disconnect | close | play
+
+// A full server only refuses what would add to it. Everything else still works, even where it costs
+// the most and at the busiest moment, and nobody is disconnected.
+fn check_ending_on_full_server(port: net.Port, ending: Ending) {
   crowd = Crowd(port)
   var soloist = Client(port), performer = Client(port), filler = Client(port)
   queue_wide_calls(port, crowd, edit soloist, edit performer)
   others = fill_server(port, edit filler)
-  soloist.call("2 CLOSE solo", "2 OK")
-  _ = take others
+  match ending {
+    :disconnect => { _ = take soloist }
+    :close => soloist.call("2 CLOSE solo", "2 OK")
+    :play => {
+      soloist.send("2 CREDIT solo 16")
+      if soloist.read_to("2 OK 16") != 16 * 9999 { panic("a full server lost some notes") }
+      soloist.call("3 CLOSE solo", "3 OK")
+    }
+  }
+
+  outcome = if ending is :play { "playing" } else { "closed" }
+  replaced = crowd.names.map(name => "{name}=replaced").join(" ")
+  for bar in 0..16 {
+    _ = performer.read_to("{bar} MISSED {bar} solo={outcome} lead=playing {replaced}")
+  }
+
+  performer.call("1 OPEN solo 0", "1 OK 0")
+  expect_connected(edit performer, others)
 }
 
 fn with_server<E>(memory: Setting = "128M", check: fn(net.Port) fails E) {
@@ -355,7 +352,7 @@ fn main() {
   with_server(port => check_busy_player(port))
   with_server("256M", port => check_leaving_wide_calls(port))
   with_server("256M", port => check_replacing_wide_calls(port))
-  memories: List<Setting> = ["48M", "64M", "128M"]
+  memories: List<Setting> = ["20M", "32M", "48M", "64M", "128M"]
   for memory in memories {
     for ending in Ending.all {
       with_server(memory, port => check_ending_on_full_server(port, ending))
@@ -363,5 +360,4 @@ fn main() {
   }
 
   with_server("48M", port => check_stalled_players(port))
-  with_server("20M", port => check_closing_on_busy_server(port))
 }
