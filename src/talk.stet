@@ -18,12 +18,27 @@ const max_memory = 16 << 20
 // The tag of a line that doesn't answer any call.
 const no_tag = "*"
 
-pub const options: listener.Options = listener.Options {
-  read_timeout: 60s,
-  shutdown_timeout: 4s,
-  files_per_connection: 0,
-  memory_per_connection: 256 << 10,  // A stalled player holds a batch of notes, and its buffers.
-  limits: tasks.Limits { cpu: :per_slice(10s), memory: max_memory },
+// A player in the middle of a long bar holds about half of this, in a batch of notes and its
+// buffers. The rest covers its voices, and the last SET that gets in as the patterns' share fills.
+const memory_per_connection = 512 << 10
+
+// What one connection may need besides, until it next waits. The most is for closing a voice, which
+// copies each of the calls that wait for it twice.
+const working_memory = 4 << 20
+
+// The listener would give its half of the memory to as many connections as fit. This leaves some of
+// it for their work, since a task that needs much is stopped once memory is three quarters full.
+pub fn options() -> listener.Options {
+  all_that_fit = listener.Options {
+    read_timeout: 60s,
+    shutdown_timeout: 4s,
+    files_per_connection: 0,
+    memory_per_connection,
+    limits: tasks.Limits { cpu: :per_slice(10s), memory: max_memory },
+  }
+
+  admitted = all_that_fit.effective_max_connections() - working_memory / memory_per_connection
+  listener.Options { ..all_that_fit, max_connections: max(admitted, 1) }
 }
 
 // However the connection ends, even in a panic, dropping this closes the client's voices.
@@ -192,10 +207,11 @@ fn run(edit connection: listener.Connection, client: ClientId, tag: Name, comman
   }
 }
 
-// Patterns mustn't take the memory that the listener has counted on for its connections. Playing
-// and closing a voice need some too, and neither of those can be refused.
+// Patterns mustn't take the memory that's kept for connections and their work, since playing and
+// closing a voice can't be refused.
 fn has_memory_for_patterns() -> Bool {
-  config.has_memory_for_growth(options.effective_max_connections() * options.memory_per_connection)
+  connections = options().effective_max_connections()
+  config.has_memory_for_growth(connections * memory_per_connection + working_memory)
 }
 
 // A change copies every call whose edit it replaces, which can take more memory than a connection

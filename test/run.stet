@@ -95,6 +95,15 @@ fn check_most_voices(port: net.Port) {
   }
 }
 
+fn check_most_connections(port: net.Port, most: Int) {
+  var clients = List<Client>()
+  for n in 0..=most {
+    var client = Client(port)
+    client.call("1 OPEN v{n} 0", if n < most { "1 OK 0" } else { "* BYE the server is full" })
+    clients.push(client)
+  }
+}
+
 // Opens voices and gives them long patterns, until the server refuses one.
 fn fill_memory(edit client: Client) {
   pattern = "a ".repeat(4000)
@@ -251,14 +260,14 @@ fn expect_connected(edit asker: Client, players: [LoudPlayer]) {
 // Whatever the server lets in, it can carry. With all the connections and patterns that it accepts,
 // and all but a few of its players stalled, those few can still play and close their voices, and
 // nobody is disconnected.
-fn check_stalled_players(port: net.Port) {
+fn check_stalled_players(port: net.Port, at_least: Int) {
   crowd = Crowd(port)
   var soloist = Client(port), performer = Client(port), filler = Client(port)
   queue_wide_calls(port, crowd, edit soloist, edit performer)
 
   var others = List<LoudPlayer>()
   while join_loudly(port, others.size) is some(other) { others.push(other) }
-  if others.size < 48 {
+  if others.size < at_least {
     panic("the server only had room for {others.size} more players")
   }
 
@@ -348,6 +357,7 @@ fn with_server<E>(memory: Setting = "128M", check: fn(net.Port) fails E) {
 fn main() {
   with_server(port => check_largest_patterns(port))
   with_server(port => check_most_voices(port))
+  with_server("64M", port => check_most_connections(port, 56))
   with_server(port => check_full_memory(port))
   with_server(port => check_busy_player(port))
   with_server("256M", port => check_leaving_wide_calls(port))
@@ -359,5 +369,6 @@ fn main() {
     }
   }
 
-  with_server("48M", port => check_stalled_players(port))
+  with_server("48M", port => check_stalled_players(port, at_least: 24))
+  with_server("72M", port => check_stalled_players(port, at_least: 48))
 }
