@@ -12,6 +12,9 @@ pub const max_voices = 4096
 pub const max_voices_per_player = 256
 pub const max_bars_per_grant = 1024
 
+// How far past the default bar a voice can be opened, while any other is open.
+const max_bars_ahead = 64
+
 // A pattern, and the voice that is to play it.
 pub data Part { voice: Name, pattern: Frozen<Pattern> }
 
@@ -152,9 +155,11 @@ pub fn Ensemble.leave(edit self, edit tx: Tx, client: ClientId) -> Bool {
 // ## Streams
 
 // Returns the bar that the stream starts at. Unless the player chooses one, the voice joins the
-// others, at the first bar that none of them has begun.
+// others at the default bar, which is the first that none of them has begun.
 pub fn Ensemble.open(edit self, player: ClientId, name: Name, first_bar: Bar?) -> Bar {
-  claim succeeds == (not (old @streams).has(name) and (old self).has_room_for_voice(player))
+  spec is_free = not (old @streams).has(name) and (old self).has_room_for_voice(player)
+  spec is_too_far = first_bar is some(asked) and not (old self).is_within_reach(asked)
+  claim succeeds == (is_free and not is_too_far)
   claim if fails { identical(self, old self) }
   claim @keeps_other_voices(old self, name)
   claim if succeeds {
@@ -172,12 +177,41 @@ pub fn Ensemble.open(edit self, player: ClientId, name: Name, first_bar: Bar?) -
     any other: Name { (old @streams).get(other)?.voice.next_bar() == result }
   }
 
+  // A bar is only called too far if nothing else is wrong, and the refusal has the last that isn't.
+  claim if fails Refusal(refusal) and is_free {
+    refusal is :too_far_ahead(latest)
+      and every bar: Int { (old self).is_within_reach(bar) == (bar <= latest) }
+  }
+
+  claim if fails Refusal(refusal) and refusal is :too_far_ahead(_) { is_free }
+
+  // **No stalling.** Once a voice is open, opening another moves the default bar on by 64 at most.
+  claim if (old self).has_open_voice() {
+    @next_bar_of(@open_voices()) <= (old self).next_bar_of((old self).open_voices()) + 64
+  }
+
   if @streams.has(name) { fail Refusal.already_open(name) }
   if not @has_room_for_voice(player) { fail Refusal.too_many_voices }
 
-  bar = first_bar else @next_bar_of(@open_voices())
+  others = @open_voices()
+  default_bar = @next_bar_of(others)
+  bar = first_bar else default_bar
+  latest = default_bar + max_bars_ahead
+  if bar > latest and not others.is_empty() { fail Refusal.too_far_ahead(latest) }
+
   @streams.put(name, Stream { player, voice: Voice(bar) })
   bar
+}
+
+// No voice is open, or this bar is at most 64 past the next bar of one that is.
+spec fn Ensemble.is_within_reach(self, bar: Int) -> Bool {
+  not @has_open_voice() or any name: Name {
+    @streams.get(name) is some(stream) and bar <= stream.voice.next_bar() + 64
+  }
+}
+
+spec fn Ensemble.has_open_voice(self) -> Bool {
+  any name: Name { @streams.has(name) }
 }
 
 fn Ensemble.open_voices(self) -> List<Name> {

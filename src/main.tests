@@ -73,6 +73,68 @@ test "a new voice joins the others at their next bar, unless its player chooses"
   })
 }
 
+// The drums stand in the middle of bar 127, so the default bar is 128.
+fn with_drums_under_way(scenario: fn()) {
+  with_server(() => {
+    expect send("ann", "1 OPEN drums\n2 CREDIT drums 255/2") == ["1 OK 0", "2 OK 255/2"]
+    scenario()
+  })
+}
+
+const too_far = "ERR limit the latest bar that a voice can open at is"
+
+test "a mistyped bar is refused, and holds nobody up" with scenarios {
+  with_drums_under_way(() => {
+    expect send("bo", "1 OPEN keys 1280") == ["1 {too_far} 192"]
+    expect send("bo", "2 CREDIT keys 1") == ["2 ERR not-open keys has no player"]
+    expect send("bo", "3 OPEN bass") == ["3 OK 128"]
+    expect send("bo", "4 SET drums = bd; bass = c2") == ["4 WAIT 128"]
+  })
+}
+
+test "a voice can open up to 64 bars past the default bar, which credit can move further"
+    with scenarios {
+  with_drums_under_way(() => {
+    expect send("bo", "1 OPEN keys 193") == ["1 {too_far} 192"]
+    expect send("bo", "2 OPEN keys 192") == ["2 OK 192"]
+    expect send("bo", "3 OPEN pad 3") == ["3 OK 3"]
+    expect send("bo", "4 OPEN lead 257") == ["4 {too_far} 256"]
+    expect send("bo", "5 OPEN lead 256") == ["5 OK 256"]
+    expect send("bo", "6 CREDIT lead 1024\n7 OPEN bass 1344") == ["6 OK 1280", "7 OK 1344"]
+  })
+}
+
+test "an OPEN that's too far ahead is refused for any other fault first" with scenarios {
+  with_drums_under_way(() => {
+    expect send("bo", "1 OPEN drums 1280") == ["1 ERR already-open drums has a player"]
+    expect send("bo", "2 OPEN keys 1000000001") == ["2 ERR syntax expected OPEN voice [bar]"]
+    _ = send("bo", List.filled_by(256, v => "3 OPEN v{v}").join("\n"))
+    expect send("bo", "4 OPEN keys 1280") == ["4 ERR limit too many voices are open"]
+  })
+}
+
+test "with no voice open, any bar is accepted" with scenarios {
+  with_server(() => {
+    expect send("ann", "1 OPEN drums 5000") == ["1 OK 5000"]
+    expect send("ann", "2 OPEN bass 5065") == ["2 {too_far} 5064"]
+    expect send("ann", "3 CLOSE drums") == ["3 OK"]
+    expect send("ann", "4 OPEN bass 999999999") == ["4 OK 999999999"]
+    expect send("ann", "5 OPEN keys 1000000000") == ["5 OK 1000000000"]
+  })
+}
+
+test "of the voices that are opened at once, each is measured from those before it" with scenarios {
+  with_drums_under_way(() => {
+    replies = simulate(only: [], () => {
+      tasks.map([192, 256], bar => send("player-{bar}", "1 OPEN v{bar} {bar}"))
+    })
+
+    expect replies[0] == ["1 OK 192"]
+    lines = replies[1] + send("ann", "3 OPEN bass")
+    expect lines == ["1 OK 256", "3 OK 256"] or lines == ["1 {too_far} 192", "3 OK 192"]
+  })
+}
+
 test "a bar that's sent in several batches has each of its notes once, in order" with scenarios {
   beats = each(1000, 3000, 4999)
   with_server(() => {
@@ -266,6 +328,7 @@ fn perform(tag: Int, action: Action) -> (Client, List<Text>) {
   (client, request) = match action {
     :open(client, voice, none) => (client, "OPEN {voice.name}")
     :open(client, voice, some(bar)) => (client, "OPEN {voice.name} {bar}")
+    :open_far(client, voice, bar) => (client, "OPEN {voice.name} {bar}")
     :credit(client, voice, twelfths) => (client, "CREDIT {voice.name} {twelfths}/12")
     :set(client, voice, beats) => (client, "SET {voice.name} = {tag}*{beats}")
     :set_two(client, first, second, beats) =>

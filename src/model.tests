@@ -15,11 +15,15 @@ pub table Instrument {
 pub type Twelfths = Int where 0 <= it <= 30
 pub type FirstBar = Int where 0 <= it <= 3
 
+// These are on both sides of the latest bar that a voice can be opened at.
+pub type FarBar = Int where 63 <= it <= 70
+
 // Every pattern is its call's tag, this many times in a bar.
 pub type Beats = Int where 1 <= it <= 4
 
 pub type Action =
   | open(Client, Instrument, FirstBar?)
+  | open_far(Client, Instrument, FarBar)
   | credit(Client, Instrument, Twelfths)
   | set(Client, Instrument, Beats)
   | set_two(Client, Instrument, Instrument, Beats)
@@ -48,12 +52,9 @@ pub fn Model.take_output(edit self, client: Client) -> List<Text> {
 
 pub fn Model.act(edit self, tag: Int, action: Action) {
   match action {
-    :open(client, voice, first_bar) => {
-      if @streams.has(voice) { return @tell(client, "{tag} ERR already-open") }
-      bar: Int = if first_bar is some(chosen) { chosen } else { @first_unsent_bar(@streams.keys()) }
-      @streams[voice] = Stream { player: client, sent: bar * 12 }
-      @tell(client, "{tag} OK {bar}")
-    }
+    :open(client, voice, none) => @open(tag, client, voice, @first_unsent_bar(@streams.keys()))
+    :open(client, voice, some(bar)) => @open(tag, client, voice, bar)
+    :open_far(client, voice, bar) => @open(tag, client, voice, bar)
     :credit(client, voice, twelfths) => if @is_allowed(tag, client, voice) {
       for _ in 0..twelfths { @send_twelfth(tag, voice) }
       @tell(client, "{tag} OK {in_bars(@streams[voice].sent)}")
@@ -88,6 +89,16 @@ fn Model.first_unsent_bar(self, voices: [Instrument]) -> Int {
   var bar = 0
   while voices.any(voice => @streams[voice].sent > bar * 12) { bar += 1 }
   bar
+}
+
+fn Model.open(edit self, tag: Int, player: Client, voice: Instrument, bar: Int) {
+  if @streams.has(voice) { return @tell(player, "{tag} ERR already-open") }
+  if @streams.size > 0 and bar - @first_unsent_bar(@streams.keys()) > 64 {
+    return @tell(player, "{tag} ERR limit")
+  }
+
+  @streams[voice] = Stream { player, sent: bar * 12 }
+  @tell(player, "{tag} OK {bar}")
 }
 
 fn Model.set(edit self, tag: Int, caller: Client, voices: [Instrument], beats: Int) {

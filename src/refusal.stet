@@ -1,4 +1,5 @@
 // The reasons for an ERR reply. A call that's refused changes nothing.
+import ./fraction { Bar }
 import ./name { Name }
 import ./notation { Mistake }
 
@@ -12,6 +13,7 @@ pub type Refusal =
   | not_yours(Name)
   | named_twice(Name)
   | too_many_voices
+  | too_far_ahead(latest: Bar)
   | too_many_edits
   | replaces_too_much
   | too_much_credit
@@ -30,6 +32,7 @@ pub fn Refusal.describe(self) -> Text {
     :not_yours(voice) => "not-yours {voice} belongs to another player"
     :named_twice(voice) => "syntax {voice} is named twice"
     :too_many_voices => "limit too many voices are open"
+    :too_far_ahead(latest) => "limit the latest bar that a voice can open at is {latest}"
     :too_many_edits => "limit too many edits are waiting for one voice"
     :replaces_too_much => "limit that would replace too many edits at once"
     :too_much_credit => "limit that's too much credit for one call"
