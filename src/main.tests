@@ -209,6 +209,22 @@ test "an edit that one voice has no room for changes none of the others" with sc
   })
 }
 
+test "a voice that has no room for another edit can still be silenced" with scenarios {
+  with_server(() => {
+    _ = send("player", "1 OPEN fast\n2 OPEN stalled")
+    for bar in 0..16 {
+      expect send("ann", "{bar} SET fast = old; stalled = old") == ["{bar} WAIT {bar}"]
+      _ = send("player", "3 CREDIT fast 1")
+    }
+
+    expect send("bo", "1 SET stalled = ~") == ["1 WAIT 0"]
+    expect receive("ann")
+      == List<Text>.filled_by(16, bar => "{bar} MISSED {bar} fast=playing stalled=replaced")
+    expect send("player", "4 CREDIT stalled 17") == ["4 OK 17"]
+    expect send("player", "5 CREDIT fast 1") == ["5 NOTE fast 16 1 old", "5 OK 17"]
+  })
+}
+
 test "a performer is told if an edit never plays, and can leave without undoing one"
     with scenarios {
   with_server(() => {

@@ -15,7 +15,7 @@ pub type Command =
   | open(voice: Name, first_bar: Bar?)
   | credit(voice: Name, amount: Fraction)
   | close(voice: Name)
-  | set(parts: List<Part>)
+  | set(parts: List<Part>, is_lone_rest: Bool)  // A lone rest is just `voice = ~`.
 
 // Returns the word that the line begins with, if that's a valid tag.
 pub fn tag_of(line: Str) -> Name? { Name.of(try line.words().first()) }
@@ -39,7 +39,7 @@ pub fn parse_command(line: Str) -> Command fails Refusal {
     "OPEN" => parse_open(arguments) else fail Refusal.usage("OPEN voice [bar]")
     "CREDIT" => parse_credit(arguments) else fail Refusal.usage("CREDIT voice bars, such as 1/4")
     "CLOSE" => parse_close(arguments) else fail Refusal.usage("CLOSE voice")
-    "SET" => :set(without_first_word(without_first_word(line)).split(';').map(parse_part))
+    "SET" => parse_set(without_first_word(without_first_word(line)))
     else => fail Refusal.unknown_command
   }
 }
@@ -64,6 +64,11 @@ fn parse_close(arguments: [Str]) -> Command? {
 
 fn without_first_word(text: Str) -> Str {
   text.trim_start().trim_prefix(text.words().first() else "")
+}
+
+// This goes by how the rest is written, since `[~]` and `<~>` are read as the same pattern.
+fn parse_set(text: Str) -> Command fails Refusal {
+  :set(text.split(';').map(parse_part), text.cut('=').1?.trim() == "~")
 }
 
 fn parse_part(text: Str) -> Part fails Refusal {

@@ -156,7 +156,7 @@ fn run(edit connection: listener.Connection, client: ClientId, tag: Name, comman
       :open(_, _) => Ensemble.open returned _
       :credit(_, _) => Ensemble.grant returned _
       :close(_) => Ensemble.close returned _
-      :set(_) => Ensemble.set returned _
+      :set(_, _) => Ensemble.set returned _
     }
   }
 
@@ -165,14 +165,14 @@ fn run(edit connection: listener.Connection, client: ClientId, tag: Name, comman
   }
 
   // A SET is one change, which has all of its parts.
-  claim if command is :set(_) { shared_state.change.calls.size <= 1 }
+  claim if command is :set(_, _) { shared_state.change.calls.size <= 1 }
   claim before Ensemble.set(_, _, caller, its_tag, parts) {
-    caller == client and its_tag == tag and command is :set(asked) and identical(parts, asked)
+    caller == client and its_tag == tag and command is :set(asked, _) and identical(parts, asked)
   }
 
   // It's only refused if that wasn't committed. If it ran out of memory, the runtime says whether
   // it was.
-  claim if command is :set(_) and fails Refusal(refusal) and refusal is not :replaces_too_much {
+  claim if command is :set(_, _) and fails Refusal(refusal) and refusal is not :replaces_too_much {
     shared_state.change never returned _
   }
 
@@ -197,8 +197,8 @@ fn run(edit connection: listener.Connection, client: ClientId, tag: Name, comman
       shared_state.change(Stage, (stage, tx) => stage.close(edit tx, client, voice))
       connection.send("{tag} OK\n")
     }
-    :set(parts) => {
-      if not has_memory_for_patterns() { fail Refusal.out_of_memory }
+    :set(parts, is_lone_rest) => {
+      if not is_lone_rest and not has_memory_for_patterns() { fail Refusal.out_of_memory }
       bar = switch_voices(client, tag, parts)
 
       // The call finishes later. Meanwhile this client may be the one that has to grant credit.

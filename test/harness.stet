@@ -35,6 +35,16 @@ pub fn Client.call(edit self, line: Str, expected: Str) {
   if @read_to(expected) != 0 { panic("{line} got notes") }
 }
 
+pub fn Client.expect_line(edit self, expected: Str) {
+  line = @connection.read_line(4 * max_line_size)
+  if line != expected.bytes { panic("expected {expected}, but got {line.utf8_lossy()}") }
+}
+
+pub fn Client.expect_reply(edit self, line: Str, reply: [Str]) {
+  @send(line)
+  for expected in reply { @expect_line(expected) }
+}
+
 // Returns the first line of the reply.
 pub fn Client.ask(edit self, line: Str) -> Text {
   @send(line)
