@@ -96,6 +96,14 @@ const long_tag = "t".repeat(32)
 const long_sound = "s".repeat(32)
 const late_bar = 999_990_000
 
+// Returns a client whose one voice is at the late bar, so that others can be opened there. It has
+// to be the server's first voice.
+fn open_late_voice(port: net.Port) -> Client {
+  var client = Client(port)
+  client.call("1 OPEN late {late_bar}", "1 OK {late_bar}")
+  client
+}
+
 // A player whose one voice has the longest bars that there are to send.
 type LoudPlayer { client: Client, voice: Text, bar: Int = late_bar }
 
@@ -136,8 +144,9 @@ fn expect_connected(edit asker: Client, players: [LoudPlayer]) {
 // and all but a few of its players stalled, those few can still play and close their voices, and
 // nobody is disconnected.
 fn check_stalled_players(port: net.Port, at_least: Int) {
+  var filler = open_late_voice(port)
   crowd = Crowd(port)
-  var soloist = Client(port), performer = Client(port), filler = Client(port)
+  var soloist = Client(port), performer = Client(port)
   queue_wide_calls(port, crowd, edit soloist, edit performer)
 
   var others = List<LoudPlayer>()
@@ -183,8 +192,9 @@ type Ending = disconnect | close | play
 // A full server only refuses what would add to it. Everything else still works, even where it costs
 // the most and at the busiest moment, and nobody is disconnected.
 fn check_ending_on_full_server(port: net.Port, ending: Ending) {
+  var filler = open_late_voice(port)
   crowd = Crowd(port)
-  var soloist = Client(port), performer = Client(port), filler = Client(port)
+  var soloist = Client(port), performer = Client(port)
   queue_wide_calls(port, crowd, edit soloist, edit performer)
   others = fill_server(port, edit filler)
   match ending {
