@@ -14,10 +14,27 @@ pub type ClientId = Int
 // What has become of a call's edit of one voice.
 pub type Outcome = waiting | playing | replaced | closed
 
-pub data Call { id: CallId, caller: ClientId, tag: Name, bar: Bar, outcomes: Map<Name, Outcome> }
+pub data Call {
+  id: ProofOnly<CallId>,
+  caller: ClientId,
+  tag: Name,
+  bar: Bar,
+  outcomes: Map<Name, Outcome>,
+}
 
 pub spec fn Call.is_waiting(self) -> Bool {
   any _, outcome in @outcomes { outcome is :waiting }
+}
+
+// The two are alike in all that code can see. They needn't be `identical`, which also compares the
+// hash tables behind their outcomes.
+pub spec fn Call.is_copy_of(self, original: Call?) -> Bool {
+  original is some(other)
+    and @id == other.id
+    and @caller == other.caller
+    and @tag == other.tag
+    and @bar == other.bar
+    and @outcomes.entry_list() == other.outcomes.entry_list()
 }
 
 pub type Calls {
@@ -110,7 +127,7 @@ pub fn Calls.begin(edit self, caller: ClientId, tag: Name, bar: Bar, voices: [Na
 
   @last_id += 1
   outcomes = Map.of(voices, voice => (voice, Outcome.waiting))
-  @unfinished.put(@last_id, Call { id: @last_id, caller, tag, bar, outcomes })
+  @unfinished.put(@last_id, Call { id: proof_only(@last_id), caller, tag, bar, outcomes })
   @last_id
 }
 
@@ -159,15 +176,18 @@ pub fn Calls.take_finished(edit self, client: ClientId) -> Call? {
   claim @has_same_calls(old self) and @keeps_other_outboxes(old self, client)
   claim (old @outboxes).get(client) is some(was)
     and @outboxes.get(client) is some(now)
-    and identical(result, was.added.get(was.taken()))
+    and match result {
+      some(call) => call.is_copy_of(was.added.get(was.taken()))
+      none => was.taken() == was.added.size
+    }
     and identical(now.added, was.added)
     and now.taken() == was.taken() + if result is none { 0 } else { 1 }
 
   claim if result is some(call) {
-    call.caller == client and identical(@call(call.id), call) and not call.is_waiting()
+    call.caller == client and call.is_copy_of(@call(call.id)) and not call.is_waiting()
   }
 
-  @outboxes.at_to_edit(client).take_next()
+  @outboxes.at_to_edit(client).take_next(client)
 }
 
 pub fn Calls.is_empty(self) -> Bool { @unfinished.is_empty() and @outboxes.is_empty() }

@@ -467,7 +467,7 @@ pub fn Ensemble.has_finished_call(self, client: ClientId) -> Bool { @calls.has_f
 
 pub fn Ensemble.take_finished_call(edit self, client: ClientId) -> Call? {
   claim if result is some(call) {
-    call.caller == client and identical(@calls.call(call.id), call) and not call.is_waiting()
+    call.caller == client and call.is_copy_of(@calls.call(call.id)) and not call.is_waiting()
   }
 
   @calls.take_finished(client)

@@ -19,7 +19,8 @@ const max_memory = 16 << 20
 const no_tag = "*"
 
 // A player in the middle of a long bar holds about half of this, in a batch of notes and its
-// buffers. The rest covers its voices, and the last SET that gets in as the patterns' share fills.
+// buffers. The other half covers its voices, the last SET that gets in as the patterns' share
+// fills, and the answers to its rests, of which it can be owed one for each voice.
 const memory_per_connection = 512 << 10
 
 // What one connection may need besides, until it next waits. The most is for closing a voice, which

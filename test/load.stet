@@ -46,9 +46,9 @@ pub fn queue_wide_calls(
 }
 
 // The tag, the name and the sound are as long as they can be, and so are the times.
-const long_tag = "t".repeat(32)
+pub const long_tag = "t".repeat(32)
 const long_sound = "s".repeat(32)
-const late_bar = 999_990_000
+pub const late_bar = 999_990_000
 
 // Returns a client whose one voice is at the late bar, so that others can be opened there. It has
 // to be the server's first voice.
@@ -59,7 +59,7 @@ pub fn open_late_voice(port: net.Port) -> Client {
 }
 
 // A player whose one voice has the longest bars that there are to send.
-pub type LoudPlayer { client: Client, voice: Text, bar: Int = late_bar }
+pub type LoudPlayer { pub client: Client, voice: Text, bar: Int = late_bar }
 
 // Returns none if the server has no room for another connection, or for its pattern.
 pub fn join_loudly(port: net.Port, number: Int) -> LoudPlayer? {
@@ -94,20 +94,27 @@ pub fn expect_connected(edit asker: Client, players: [LoudPlayer]) {
   }
 }
 
+// Opens as many voices at `bar` as the server lets this player have, and returns their names.
+pub fn LoudPlayer.open_spare_voices(edit self, bar: Int) -> List<Text> {
+  var names = List<Text>()
+  for v in 0..256 {
+    name = "{@voice[4..]}.{v.zero_pad(3)}"
+    reply = @client.ask("1 OPEN {name} {bar}")
+    if reply == "1 ERR limit too many voices are open" { break }
+    if reply != "1 OK {bar}" { panic("got {reply}") }
+    names.push(name)
+  }
+
+  names
+}
+
 // Takes every connection, pattern and voice that the server still has room for, and has all of the
 // new players in the middle of their longest bars. That's when they hold the most memory.
 pub fn fill_server(port: net.Port, edit filler: Client) -> List<LoudPlayer> {
   var others = List<LoudPlayer>()
   while join_loudly(port, others.size) is some(other) { others.push(other) }
   fill_memory(edit filler)
-  for edit other in others {
-    for v in 0..256 {
-      reply = other.client.ask("1 OPEN {other.voice[4..]}.{v.zero_pad(3)} 0")
-      if reply == "1 ERR limit too many voices are open" { break }
-      if reply != "1 OK 0" { panic("got {reply}") }
-    }
-  }
-
+  for edit other in others { _ = other.open_spare_voices(0) }
   for edit other in others { other.stall() }
   for edit other in others { _ = other.client.connection.read_line(max_line_size) }
   others

@@ -2,6 +2,10 @@
 import net
 import tasks
 import ./harness { Client, max_line_size, with_server }
+import ./load {
+  Crowd, LoudPlayer, expect_connected, fill_memory, join_loudly, late_bar, long_tag,
+  open_late_voice, queue_wide_calls,
+}
 
 const no_room = "ERR limit the server has no room for more patterns"
 
@@ -104,10 +108,87 @@ fn check_rests_at_once(port: net.Port) {
   }
 }
 
+// Sends a rest to each of these voices, which all stand at `bar`, and reads only the WAITs.
+fn send_rests(edit performer: Client, voices: [Text], bar: Int) {
+  for some_voices in voices.chunks(256) {
+    for voice in some_voices { performer.send("{long_tag} SET {voice} = ~") }
+    for _ in some_voices { performer.expect_line("{long_tag} WAIT {bar}") }
+  }
+}
+
+// Every client in turn silences every voice, and then can't be answered, since it's in the middle
+// of an overlong line. Each is owed as many answers as rests can leave it, and later gets them all.
+fn check_most_answers_owed(port: net.Port, connections: Int) {
+  var clients = List.filled_by(connections, _ => Client(port))
+  voices = List.filled_by(4096, v => v.zero_pad(32))
+  for v, voice in voices {
+    clients[v % connections].call("1 OPEN {voice} {late_bar}", "1 OK {late_bar}")
+  }
+
+  var filler = clients.remove(0), filled = 0
+  while filler.try_set(voices[filled], "a ".repeat(4000), late_bar) { filled += 1 }
+
+  silent = voices[filled..]
+  for edit client in clients {
+    send_rests(edit client, silent, late_bar)
+    client.connection.send("1 {"x".repeat(max_line_size)}")
+    client.connection.flush()
+    filler.call("2 SET {voices[0]} = {"a ".repeat(4000)}", "2 {no_room}")
+  }
+
+  send_rests(edit filler, silent, late_bar)
+  for edit client in clients {
+    client.expect_reply("", ["1 ERR limit the line is too long"])
+    for voice in silent {
+      client.expect_line("{long_tag} MISSED {late_bar} {voice}=replaced")
+    }
+  }
+}
+
+// The server is full in every way, and each loud player but one silences the spare voices and then
+// stalls in its longest bar, to be owed all of those answers. The costliest voice can still be
+// silenced, the last player gets its notes, and nobody is disconnected.
+fn check_rests_of_stalled_players(port: net.Port) {
+  var filler = open_late_voice(port)
+  crowd = Crowd(port)
+  var soloist = Client(port), performer = Client(port)
+  queue_wide_calls(port, crowd, edit soloist, edit performer)
+
+  var others = List<LoudPlayer>(), spares = List<Text>()
+  while join_loudly(port, others.size) is some(other) { others.push(other) }
+  fill_memory(edit filler)
+  for edit other in others { spares.append(other.open_spare_voices(late_bar)) }
+
+  var player = others.remove(0)
+  for edit other in others {
+    send_rests(edit other.client, crowd.names, 0)
+    send_rests(edit other.client, spares, late_bar)
+    other.stall()
+    _ = tasks.sleep(250ms)  // Its socket fills, and from then on its answers have to wait.
+  }
+
+  send_rests(edit soloist, crowd.names, 0)
+  send_rests(edit soloist, spares, late_bar)
+  soloist.call("2 SET solo = ~", "2 WAIT 0")
+  replaced = crowd.names.map(name => "{name}=replaced").join(" ")
+  for bar in 0..16 {
+    performer.expect_line("{bar} MISSED {bar} solo=replaced lead=playing {replaced}")
+  }
+
+  soloist.expect_reply("3 CREDIT solo 16", ["2 OK 0", "3 OK 16"])
+  player.play_bar()
+  expect_connected(edit performer, others)
+}
+
 fn main() {
   with_server("64M", port => check_one_rest(port))
   with_server("64M", port => check_other_edits(port))
   with_server("64M", port => check_silencing_every_voice(port))
   with_server("64M", port => check_room_of_one_pattern(port))
   with_server("64M", port => check_rests_at_once(port))
+  with_server("64M", port => check_most_answers_owed(port, connections: 56))
+  memories: List<Setting> = ["20M", "32M", "48M", "64M"]
+  for memory in memories {
+    with_server(memory, port => check_rests_of_stalled_players(port))
+  }
 }
