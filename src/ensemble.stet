@@ -186,8 +186,12 @@ pub fn Ensemble.open(edit self, player: ClientId, name: Name, first_bar: Bar?) -
   claim if fails Refusal(refusal) and refusal is :too_far_ahead(_) { is_free }
 
   // **No stalling.** Once a voice is open, opening another moves the default bar on by 64 at most.
-  claim if (old self).has_open_voice() {
-    @next_bar_of(@open_voices()) <= (old self).next_bar_of((old self).open_voices()) + 64
+  claim every opened: Name {
+    if (old self).has_open_voice() and @streams.get(opened) is some(now) {
+      any other: Name {
+        (old @streams).get(other) is some(was) and now.voice.next_bar() <= was.voice.next_bar() + 64
+      }
+    }
   }
 
   if @streams.has(name) { fail Refusal.already_open(name) }
@@ -360,6 +364,12 @@ pub fn Ensemble.set(edit self, edit tx: Tx, caller: ClientId, tag: Name, parts: 
   // **Mistakes.** An edit that's refused changes nothing, and only these are refused.
   claim if fails { identical(self, old self) }
   claim succeeds == (old self).can_switch(parts.map(part => part.voice))
+
+  // **Silencing.** However many edits are waiting for an open voice, one for that voice alone is
+  // accepted, and starts at its next bar.
+  claim if parts is [only] and (old @streams).get(only.voice) is some(was) {
+    succeeds and result == was.voice.next_bar()
+  }
 
   // The call is the caller's, and each of its voices holds its part.
   claim if succeeds {

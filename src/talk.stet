@@ -165,6 +165,15 @@ fn run(edit connection: listener.Connection, client: ClientId, tag: Name, comman
     shared_state.change failed _ or has_memory_for_patterns returned false
   }
 
+  // A lone rest reaches the ensemble however full the patterns' memory is, and no other SET does.
+  claim if command is :set(_, true) {
+    has_memory_for_patterns never called and switch_voices called
+  }
+
+  claim before Ensemble.set(_, _, _, _, _) {
+    command is :set(_, true) or last has_memory_for_patterns returned true
+  }
+
   // A SET is one change, which has all of its parts.
   claim if command is :set(_, _) { shared_state.change.calls.size <= 1 }
   claim before Ensemble.set(_, _, caller, its_tag, parts) {
