@@ -21,4 +21,5 @@ None.
 - Replies may be held back, up to 64 KB, while the same connection's later calls are run. A finished SET's answer also waits while the rest of its caller's overlong line is skipped.
 - An OPEN that's too far ahead and also has another fault, such as one voice too many, is refused for the other fault.
 - Only a bare `~` gets past a full memory. Other ways to write silence, such as `[~]` or `~*1`, are refused like any pattern.
+- Rests count toward the patterns' share of memory, though they're never refused for it. Thousands that wait at once leave about 1 MB of it in use, so silencing a large pattern along with them may not make room for another.
 - Nothing is saved across a restart.
