@@ -1,25 +1,30 @@
 # Notes
 
 ## Open questions about the spec
-None.
+- On a full server, should a CUE for a voice that isn't open get `ERR not-open` or `ERR limit`? The ticket puts mistakes in voices ahead of `limit`, so it gets `not-open`. A SET still gets `limit` there.
 
 ## Rules that must always hold
 1. Note times are exact, and I get the same notes however I divide my credit: none is lost, doubled or moved.
 2. My player is never sent a note that starts beyond the credit that it has granted.
-3. An edit never alters notes that were already sent, nor the rest of a bar that has begun. It starts at the next bar that hasn't been sent.
+3. An edit never alters notes that were already sent, nor the rest of a bar that has begun. A SET starts at the next bar that hasn't been sent.
 4. Voices that I switch in one call switch at the same bar.
 5. If my edit has a mistake anywhere in it, every voice carries on as it was.
 6. My edit's call finishes once, and says that it worked only when the change has taken effect.
 7. Only the player that opened a voice can move it on or close it, and a slow player holds up nobody else's stream.
 8. While a voice is open, no OPEN moves the default bar on by more than 64. That's the first bar that no open voice has begun.
-9. However full the patterns' memory is, I can silence any open voice from its next bar.
+9. However full the patterns' memory is, I can silence any open voice from its next bar, until its next cue.
 10. Silencing voices on a full server, however many and however often, disconnects nobody and changes no other voice's notes.
+11. My cue starts at exactly the bar that I was told. Only a newer edit for that bar, a CANCEL or the voice's closing takes it away.
+12. A call that was cancelled is never heard in any voice.
+13. Unless somebody edits or closes it, a voice plays just what SHOW said, from the bars that it gave.
 
 ## Other rules that a user would notice
 - A number that's too large or too fine to be a time at all, such as `1000000001` or `1/1000000001`, gets `ERR syntax` and not `ERR limit`.
-- A client that closes its sending side has disconnected. It gets the replies to what it sent, but not the answer to a SET that's still waiting.
-- Replies may be held back, up to 64 KB, while the same connection's later calls are run. A finished SET's answer also waits while the rest of its caller's overlong line is skipped.
+- A client that closes its sending side has disconnected. It gets the replies to what it sent, but not the answer to a SET or a CUE that's still waiting.
+- Replies may be held back, up to 64 KB, while the same connection's later calls are run. A finished edit's answer also waits while the rest of its caller's overlong line is skipped.
 - An OPEN that's too far ahead and also has another fault, such as one voice too many, is refused for the other fault.
+- A CUE is refused for the first of these that applies: its `when`, a pattern, a voice, its bar, a voice's 16 cues, a full memory.
+- A CANCEL that finds nothing waiting gets `ERR not-waiting`, even if that's because the voice has just played the edit.
 - Only a bare `~` gets past a full memory. Other ways to write silence, such as `[~]` or `~*1`, are refused like any pattern.
 - Rests count toward the patterns' share of memory, though they're never refused for it. Thousands that wait at once leave about 1 MB of it in use, so silencing a large pattern along with them may not make room for another.
 - Nothing is saved across a restart.
