@@ -6,7 +6,7 @@ import ./fraction { Bar, Fraction }
 import ./name { Name }
 import ./pattern { Pattern }
 import ./refusal { Refusal }
-import ./voice { CallId, Edit, Stretch, Voice }
+import ./voice { CallId, Edit, Plan, Stretch, Voice }
 
 pub const max_voices = 4096
 pub const max_voices_per_player = 256
@@ -306,6 +306,11 @@ pub fn Ensemble.advance(edit self, edit tx: Tx, player: ClientId, name: Name) ->
   stretch = try @streams.at_to_edit(name).voice.advance()
   if stretch.started is some(call) { @calls.settle(edit tx, call, name, :playing) }
   stretch
+}
+
+pub fn Ensemble.show(self, name: Name) -> Plan {
+  stream = @streams.get(name) else fail Refusal.not_open(name)
+  stream.voice.plan()
 }
 
 fn Ensemble.check_player(self, client: ClientId, name: Name) {

@@ -243,6 +243,28 @@ test "a performer is told if an edit never plays, and can leave without undoing 
   })
 }
 
+// ## Seeing what waits
+
+test "anyone can see what a voice is playing, and its waiting edits as they were typed"
+    with scenarios {
+  with_server(() => {
+    _ = send("player", "1 OPEN drums 2\n2 OPEN bass 4")
+    expect send("bo", "1 SHOW drums") == ["1 PLAYING drums ~", "1 OK 2"]
+    expect send("bo", "2 SHOW keys") == ["2 ERR not-open keys has no player"]
+
+    _ = send("ann", "1 SET drums = \t[bd]  sn*02 \r\n2 SET bass=<c2>;drums= [~] ")
+    expect send("bo", "3 show drums") == [
+      "3 PLAYING drums ~",
+      "3 QUEUED drums 2 set [bd]  sn*02",
+      "3 QUEUED drums 4 set [~]",
+      "3 OK 2",
+    ]
+    _ = send("player", "3 CREDIT drums 1/8")
+    expect send("bo", "4 SHOW drums")
+      == ["4 PLAYING drums [bd]  sn*02", "4 QUEUED drums 4 set [~]", "4 OK 17/8"]
+  })
+}
+
 // ## Several clients at once
 
 // Returns the sounds in a reply's NOTE lines.
@@ -352,6 +374,7 @@ fn perform(tag: Int, action: Action) -> (Client, List<Text>) {
     :set_with_mistake(client, first, second) =>
       (client, "SET {first.name} = {tag}; {second.name} = [{tag}")
     :close(client, voice) => (client, "CLOSE {voice.name}")
+    :show(client, voice) => (client, "SHOW {voice.name}")
     :disconnect(client) => {
       close(client.name)
       wait(1s)
@@ -434,6 +457,8 @@ test "a malformed call is refused, and changes nothing" with scenarios {
     ("4 CREDIT drums 1 2", "CREDIT voice bars, such as 1/4"),
     ("4 CREDIT drums 1/0", "CREDIT voice bars, such as 1/4"),
     ("4 CLOSE drums bass", "CLOSE voice"),
+    ("4 SHOW", "SHOW voice"),
+    ("4 SHOW drums bass", "SHOW voice"),
     ("4 SET", "SET voice = pattern, with a semicolon before each further voice"),
     ("4 SET drums", "SET voice = pattern, with a semicolon before each further voice"),
   )

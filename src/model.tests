@@ -29,11 +29,14 @@ pub type Action =
   | set_two(Client, Instrument, Instrument, Beats)
   | set_with_mistake(Client, Instrument, Instrument)
   | close(Client, Instrument)
+  | show(Client, Instrument)
   | disconnect(Client)
 
 data Stream { player: Client, sent: Int, edits: List<Edit> = [] }
 data Edit { tag: Int, bar: Int, beats: Int }
-data Call { tag: Int, caller: Client, bar: Int, outcomes: Map<Instrument, Text> }
+
+// A call has no caller once that has disconnected.
+data Call { tag: Int, caller: Client?, bar: Int, outcomes: Map<Instrument, Text> }
 
 pub type Model {
   streams: Map<Instrument, Stream> = Map(),
@@ -66,8 +69,12 @@ pub fn Model.act(edit self, tag: Int, action: Action) {
       @close(voice)
       @tell(client, "{tag} OK")
     }
+    :show(client, voice) => @show(tag, client, voice)
     :disconnect(client) => {
-      @calls.retain(call => call.caller != client)
+      for edit call in @calls {
+        if call.caller == client { call.caller = none }
+      }
+
       for voice in Instrument.all {
         if @streams.get(voice)?.player == client { @close(voice) }
       }
@@ -128,6 +135,20 @@ fn Model.send_twelfth(edit self, tag: Int, voice: Instrument) {
   }
 }
 
+fn Model.show(edit self, tag: Int, client: Client, voice: Instrument) {
+  Stream { sent, edits, .. } =
+    copy @streams.get(voice) else return @tell(client, "{tag} ERR not-open")
+  playing = edits.last_where(each => each.bar * 12 < sent).map(each => "{each.tag}*{each.beats}")
+  @tell(client, "{tag} PLAYING {voice.name} {playing else "~"}")
+  for each in edits.sorted_by(each => each.bar) {
+    if @calls.any(call => call.tag == each.tag and call.outcomes[voice] == "waiting") {
+      @tell(client, "{tag} QUEUED {voice.name} {each.bar} set {each.tag}*{each.beats}")
+    }
+  }
+
+  @tell(client, "{tag} OK {in_bars(sent)}")
+}
+
 fn Model.close(edit self, voice: Instrument) {
   @streams.swap_remove(voice)
   @settle(voice, "closed", _ => true)
@@ -141,17 +162,18 @@ fn Model.settle(edit self, voice: Instrument, outcome: Str, applies: fn(Call) ->
 
 fn Model.finish_calls(edit self) {
   for call in @calls.filter(each => not each.outcomes.values().has("waiting")) {
+    @calls.retain(each => each.tag != call.tag)
+    caller = call.caller else continue
     outcomes = call.outcomes.map((voice, outcome) => "{voice.name}={outcome}").join(" ")
     is_missed = call.outcomes.any((_, outcome) => outcome != "playing")
     @tell(
-      call.caller,
+      caller,
       if is_missed {
         "{call.tag} MISSED {call.bar} {outcomes}"
       } else {
         "{call.tag} OK {call.bar}"
       },
     )
-    @calls.retain(each => each.tag != call.tag)
   }
 }
 

@@ -14,11 +14,13 @@ const word_bytes = ascii_set_where(c => {
 pub data Mistake { column: Int, message: Text }
 
 pub fn parse(text: Str) -> Pattern fails Mistake {
+  claim if succeeds { result.source.value == text }
+
   var input = scan.new(text)
   root = parse_layers(edit input, :subdivide, 0)
   if not input.is_at_end() { fail mistake(input, "this bracket was never opened") }
 
-  Pattern(root) catch excess { fail Mistake { column: 1, message: describe(excess) } }
+  Pattern(root, text) catch excess { fail Mistake { column: 1, message: describe(excess) } }
 }
 
 fn describe(excess: Excess) -> Text {

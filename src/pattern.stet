@@ -24,20 +24,22 @@ pub type Node =
 pub data Beats { count: Int, slots: Count, rotation: Int }
   where 0 <= count <= slots and 0 <= rotation <= max_steps
 
-// A tree that's known to be within the limits, in every bar.
-pub type Pattern { root: Node }
+// A tree that's known to be within the limits, in every bar, and the text that it was read from.
+// The text is shared by itself, so that a client who is slow to read it doesn't keep the tree
+// alive.
+pub type Pattern { root: Node, pub readonly source: Frozen<Text> }
   claim parts_of(@root) <= fraction.max_denominator and steps_of(@root) <= max_steps
 
 pub data Note { start: Fraction, length: Fraction, sound: Text }
 
 pub type Excess = too_many_steps | too_fine
 
-pub fn Pattern.new(take root: Node) -> Pattern fails Excess {
+pub fn Pattern.new(take root: Node, source: Str) -> Pattern fails Excess {
   _ = measure(root)
-  Pattern { root }
+  Pattern { root, source: Frozen.of(copy source) }
 }
 
-pub fn silence() -> Pattern { Pattern { root: :rest } }
+pub fn silence() -> Pattern { Pattern { root: :rest, source: Frozen.of(copy "~") } }
 
 // ## Limits
 

@@ -15,6 +15,7 @@ pub type Command =
   | open(voice: Name, first_bar: Bar?)
   | credit(voice: Name, amount: Fraction)
   | close(voice: Name)
+  | show(voice: Name)
   | set(parts: List<Part>, is_lone_rest: Bool)  // A lone rest is just `voice = ~`.
 
 // Returns the word that the line begins with, if that's a valid tag.
@@ -39,6 +40,7 @@ pub fn parse_command(line: Str) -> Command fails Refusal {
     "OPEN" => parse_open(arguments) else fail Refusal.usage("OPEN voice [bar]")
     "CREDIT" => parse_credit(arguments) else fail Refusal.usage("CREDIT voice bars, such as 1/4")
     "CLOSE" => parse_close(arguments) else fail Refusal.usage("CLOSE voice")
+    "SHOW" => parse_show(arguments) else fail Refusal.usage("SHOW voice")
     "SET" => parse_set(without_first_word(without_first_word(line)))
     else => fail Refusal.unknown_command
   }
@@ -60,6 +62,11 @@ fn parse_credit(arguments: [Str]) -> Command? {
 fn parse_close(arguments: [Str]) -> Command? {
   [voice] = arguments else return none
   :close(try Name.of(voice))
+}
+
+fn parse_show(arguments: [Str]) -> Command? {
+  [voice] = arguments else return none
+  :show(try Name.of(voice))
 }
 
 fn without_first_word(text: Str) -> Str {

@@ -157,6 +157,7 @@ fn run(edit connection: listener.Connection, client: ClientId, tag: Name, comman
       :open(_, _) => Ensemble.open returned _
       :credit(_, _) => Ensemble.grant returned _
       :close(_) => Ensemble.close returned _
+      :show(_) => Ensemble.show returned _
       :set(_, _) => Ensemble.set returned _
     }
   }
@@ -207,6 +208,7 @@ fn run(edit connection: listener.Connection, client: ClientId, tag: Name, comman
       shared_state.change(Stage, (stage, tx) => stage.close(edit tx, client, voice))
       connection.send("{tag} OK\n")
     }
+    :show(voice) => show(edit connection, tag, voice)
     :set(parts, is_lone_rest) => {
       if not is_lone_rest and not has_memory_for_patterns() { fail Refusal.out_of_memory }
       bar = switch_voices(client, tag, parts)
@@ -215,6 +217,18 @@ fn run(edit connection: listener.Connection, client: ClientId, tag: Name, comman
       connection.send("{tag} WAIT {bar}\n")
     }
   }
+}
+
+// The plan is read in one call, so it's all of one moment however slowly it's sent. It goes a line
+// at a time, since the whole reply can be several times as long as a batch of notes.
+fn show(edit connection: listener.Connection, tag: Name, voice: Name) {
+  plan = shared_state.read(Stage, stage => stage.show(voice))
+  connection.send("{tag} PLAYING {voice} {plan.playing.value}\n")
+  for queued in plan.queued {
+    connection.send("{tag} QUEUED {voice} {queued.bar} set {queued.source.value}\n")
+  }
+
+  connection.send("{tag} OK {plan.sent}\n")
 }
 
 // Patterns mustn't take the memory that's kept for connections and their work, since playing and

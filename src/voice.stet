@@ -146,6 +146,16 @@ pub fn Voice.next_bar(self) -> Bar {
   @sent.ceiling()
 }
 
+// What a voice is playing and has still to play, with each pattern as it was typed.
+pub data Plan { playing: Frozen<Text>, queued: List<Queued>, sent: Fraction }
+
+pub data Queued { bar: Bar, source: Frozen<Text> }
+
+pub fn Voice.plan(self) -> Plan {
+  queued = @waiting.map(change => Queued { bar: change.bar, source: change.pattern.source })
+  Plan { playing: @playing.source, queued, sent: @sent }
+}
+
 // The voice has exactly this much more credit, and nothing else about it has changed.
 pub spec fn Voice.is_granted(self, was: Voice, credit: Fraction) -> Bool {
   was.granted.plus(credit) == @granted
