@@ -426,8 +426,8 @@ pub fn Ensemble.set(edit self, edit tx: Tx, caller: ClientId, tag: Name, parts: 
       }
     }
 
-    replaced =
-      @streams.at_to_edit(part.voice).voice.schedule(Edit { call, bar, pattern: part.pattern })
+    replaced = @streams.at_to_edit(part.voice).voice
+      .schedule(Edit { call, kind: :set, bar, pattern: part.pattern })
     @calls.settle_all(edit tx, replaced, part.voice, :replaced)
   }
 
@@ -441,7 +441,7 @@ spec fn Ensemble.can_switch(self, names: [Name]) -> Bool {
       (i == j or names[i] != names[j])
         and @streams.get(names[i]) is some(one)
         and @streams.get(names[j]) is some(another)
-        and one.voice.has_room_for(another.voice.next_bar())
+        and one.voice.has_room_for(:set, another.voice.next_bar())
     }
   }
 }
@@ -457,7 +457,7 @@ fn Ensemble.check_switch(self, names: [Name]) -> Bar {
     every name in names {
       @streams.get(name) is some(stream)
         and stream.voice.next_bar() <= result
-        and stream.voice.has_room_for(result)
+        and stream.voice.has_room_for(:set, result)
     }
   }
 
@@ -471,7 +471,7 @@ fn Ensemble.check_switch(self, names: [Name]) -> Bar {
   }
 
   bar = @next_bar_of(names)
-  if not names.all(name => @streams.at(name).voice.has_room_for(bar)) {
+  if not names.all(name => @streams.at(name).voice.has_room_for(:set, bar)) {
     fail Refusal.too_many_edits
   }
 

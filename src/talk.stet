@@ -225,7 +225,7 @@ fn show(edit connection: listener.Connection, tag: Name, voice: Name) {
   plan = shared_state.read(Stage, stage => stage.show(voice))
   connection.send("{tag} PLAYING {voice} {plan.playing.value}\n")
   for queued in plan.queued {
-    connection.send("{tag} QUEUED {voice} {queued.bar} set {queued.source.value}\n")
+    connection.send("{tag} QUEUED {voice} {queued.bar} {queued.kind.name} {queued.source.value}\n")
   }
 
   connection.send("{tag} OK {plan.sent}\n")

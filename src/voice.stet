@@ -6,19 +6,27 @@ import ./refusal { Refusal }
 
 part proofs/voice
 
-pub const max_waiting_edits = 16
+// A voice can hold this many SETs, and as many cues.
+pub const max_edits_of_kind = 16
 
 pub type CallId = Int
 
+// A SET is for the earliest bar that it can have, and a cue is for one that its caller chose.
+pub type Kind = set | cue
+
 // From `bar` on, the voice is to play `pattern`. `call` is the call that asked for it.
-pub data Edit { call: CallId, bar: Bar, pattern: Frozen<Pattern> }
+pub data Edit { call: CallId, kind: Kind, bar: Bar, pattern: Frozen<Pattern> }
+
+// Returns whether a newer edit for this bar replaces this one. An older SET mustn't undo a newer
+// edit, but a cue is meant to.
+fn Edit.gives_way_to(self, bar: Bar) -> Bool { @bar == bar or (@bar > bar and @kind is :set) }
 
 pub type Voice {
   pub readonly sent: Fraction,     // Every note that starts before this has been sent.
   pub readonly granted: Fraction,  // The player's credit runs out here.
   pub readonly playing: Frozen<Pattern>,
 
-  // In the order of their bars. There can be several, since a call that also names a voice that's
+  // In the order of their bars. There can be several SETs, since one that also names a voice that's
   // further ahead waits for a later bar.
   pub readonly waiting: List<Edit> = [],
 
@@ -90,12 +98,22 @@ pub spec fn Voice.edit_for(self, call: CallId) -> Edit? {
   @waiting.first_where(change => change.call == call)
 }
 
-// **Edits.** The new pattern has every bar from `first_bar` on. No earlier bar has changed, and the
-// stream hasn't moved.
+// **Edits.** The new pattern has every bar from `first_bar` until the next cue, and from there on
+// each cue has its own. No earlier bar has changed, and the stream hasn't moved.
 pub spec fn Voice.is_switched(self, was: Voice, first_bar: Bar, new: Frozen<Pattern>) -> Bool {
   @sent == was.sent and @granted == was.granted and every bar: Int {
-    @pattern_for(bar) == if bar >= first_bar { new } else { was.pattern_for(bar) }
+    @pattern_for(bar)
+      == if bar >= first_bar {
+        was.last_cue_in(first_bar, bar)?.pattern else new
+      } else {
+        was.pattern_for(bar)
+      }
   }
+}
+
+// The last cue that waits for a bar after `after`, up to and including `until`.
+pub spec fn Voice.last_cue_in(self, after: Int, until: Int) -> Edit? {
+  @waiting.last_where(change => change.kind is :cue and after < change.bar <= until)
 }
 
 // A stretch of time to send, from `from` up to but not including `to`. It's within one bar.
@@ -149,10 +167,15 @@ pub fn Voice.next_bar(self) -> Bar {
 // What a voice is playing and has still to play, with each pattern as it was typed.
 pub data Plan { playing: Frozen<Text>, queued: List<Queued>, sent: Fraction }
 
-pub data Queued { bar: Bar, source: Frozen<Text> }
+pub data Queued { bar: Bar, kind: Kind, source: Frozen<Text> }
 
 pub fn Voice.plan(self) -> Plan {
-  queued = @waiting.map(change => Queued { bar: change.bar, source: change.pattern.source })
+  queued = @waiting.map(change => Queued {
+    bar: change.bar,
+    kind: change.kind,
+    source: change.pattern.source,
+  })
+
   Plan { playing: @playing.source, queued, sent: @sent }
 }
 
@@ -170,19 +193,23 @@ pub fn Voice.grant(edit self, credit: Fraction) {
   @granted = @granted.plus(credit) else fail Refusal.time_out_of_range
 }
 
-// Returns whether an edit for this bar can be added. Those that it would replace don't count.
-pub fn Voice.has_room_for(self, bar: Bar) -> Bool {
-  claim result == (@waiting.size < max_waiting_edits or @waiting[max_waiting_edits - 1].bar >= bar)
+// Returns whether such an edit can be added. Those that it would replace don't count, and nor do
+// those of the other kind.
+pub fn Voice.has_room_for(self, kind: Kind, bar: Bar) -> Bool {
+  claim result == match kind {
+    :set => @waiting.count(change => change.kind is :set and change.bar < bar) < 16
+    :cue => @waiting.count(change => change.kind is :cue and change.bar != bar) < 16
+  }
 
-  @edits_before(bar) < max_waiting_edits
+  @waiting.count(change => change.kind == kind and not change.gives_way_to(bar)) < max_edits_of_kind
 }
 
 fn Voice.edits_before(self, bar: Bar) -> Int {
   @waiting.partition_point(change => change.bar < bar)
 }
 
-// Adds an edit, and returns the calls whose edits it replaces. Those are the ones that were waiting
-// for its bar or a later one, since an older edit mustn't undo a newer one.
+// Adds an edit, and returns the calls whose edits it replaces. Those are whatever was waiting for
+// its bar, and the SETs for later ones.
 pub fn Voice.schedule(edit self, take change: Edit) -> List<CallId> {
   require change.bar >= @next_bar()
   proved require @edit_for(change.call) is none
@@ -192,7 +219,9 @@ pub fn Voice.schedule(edit self, take change: Edit) -> List<CallId> {
   claim if succeeds {
     every call: CallId {
       result.has(call)
-        == ((old self).edit_for(call) is some(earlier) and earlier.bar >= (old change).bar)
+        == ((old self).edit_for(call) is some(earlier)
+          and (earlier.bar == (old change).bar
+            or (earlier.bar > (old change).bar and earlier.kind is :set)))
     }
   }
 
@@ -219,17 +248,16 @@ pub fn Voice.schedule(edit self, take change: Edit) -> List<CallId> {
     @pattern_for(@sent.floor()) == (old self).pattern_for(@sent.floor())
   }
 
-  claim if (old @waiting).size < max_waiting_edits or (old change).bar == (old self).next_bar() {
-    succeeds
-  }
-
-  claim succeeds == (old self).has_room_for((old change).bar)
+  claim if (old @waiting).size < max_edits_of_kind { succeeds }
+  claim if (old change).kind is :set and (old change).bar == (old self).next_bar() { succeeds }
+  claim succeeds == (old self).has_room_for((old change).kind, (old change).bar)
   claim if fails { identical(self, old self) }
 
-  if not @has_room_for(change.bar) { fail Refusal.too_many_edits }
+  if not @has_room_for(change.kind, change.bar) { fail Refusal.too_many_edits }
 
-  replaced = @waiting.split_off(@edits_before(change.bar))
-  @waiting.push(change)
+  replaced = @waiting.filter(earlier => earlier.gives_way_to(change.bar))
+  @waiting.retain(earlier => not earlier.gives_way_to(change.bar))
+  @waiting.insert(@edits_before(change.bar), change)
   replaced.map(earlier => earlier.call)
 }
 

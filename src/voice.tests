@@ -31,7 +31,11 @@ test "a stream can reach the end of time, but not pass it" {
 }
 
 fn Voice.set(edit self, call: CallId, bar: Bar, text: Str) -> List<CallId> {
-  @schedule(Edit { call, bar, pattern: Frozen.of(notation.parse(text)) })
+  @schedule(Edit { call, kind: :set, bar, pattern: Frozen.of(notation.parse(text)) })
+}
+
+fn Voice.cue(edit self, call: CallId, bar: Bar, text: Str) -> List<CallId> {
+  @schedule(Edit { call, kind: :cue, bar, pattern: Frozen.of(notation.parse(text)) })
 }
 
 // Grants credit, and returns the sounds that it pays for, and a mark where a call takes effect.
@@ -99,4 +103,26 @@ test "only so many edits can wait, but one for the next bar always has room" {
   for bar in 0..16 { expect voice.set(bar, bar, "a") == [] }
   expect voice.set(16, 16, "b") fails Refusal.too_many_edits
   expect voice.set(17, 0, "c").size == 16
+}
+
+test "a cue outlasts newer edits for other bars, and only one for its own replaces it" {
+  var voice = Voice(0)
+  expect voice.cue(1, 4, "drop") == []
+  expect voice.set(2, 5, "late") == []
+  expect voice.cue(3, 3, "fill") == [2]
+  expect voice.set(4, 0, "~") == []
+  expect voice.cue(5, 1, "a") == []
+  expect voice.set(6, 1, "b") == [5]
+  expect voice.listen("6") == "(4) (6) b b (3) fill (1) drop drop"
+}
+
+test "cues and SETs are counted apart" {
+  var voice = Voice(0)
+  for n in 0..16 { expect voice.cue(n, 2 * n, "a") == [] }
+  for n in 0..16 { expect voice.set(16 + n, 2 * n + 1, "b") == [] }
+  expect voice.cue(32, each(1, 31, 32), "c") fails Refusal.too_many_edits
+  expect voice.set(33, 32, "c") fails Refusal.too_many_edits
+  expect voice.cue(34, 30, "c") == [15, 31]
+  expect voice.set(35, 0, "c").size == 16
+  expect voice.cue(36, 40, "c") == []
 }
