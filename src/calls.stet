@@ -1,5 +1,5 @@
-// Follows each SET call until all of its voices are accounted for, and then holds the answer until
-// the caller's own task can send it. So no player ever waits for a performer's socket.
+// Follows each SET or CUE until all of its voices are accounted for, and then holds the answer
+// until the caller's own task can send it. So no player ever waits for a performer's socket.
 import shared_state { Table, Tx, Visitor }
 import tasks
 import ./fraction { Bar }

@@ -6,6 +6,7 @@ import ./fraction { Bar, Fraction }
 import ./name { Name }
 import ./pattern { Pattern }
 import ./refusal { Refusal }
+import ./timing { Timing }
 import ./voice { CallId, Edit, Plan, Stretch, Voice }
 
 pub const max_voices = 4096
@@ -337,9 +338,15 @@ fn Ensemble.next_bar_of(self, names: [Name]) -> Bar {
 
 // ## Edits
 
-// Has each voice switch to its part at the first bar that none of them has begun, and returns that
-// bar.
-pub fn Ensemble.set(edit self, edit tx: Tx, caller: ClientId, tag: Name, parts: [Part]) -> Bar {
+// Carries out a SET or a CUE. Each voice is to switch to its part at the bar that's returned.
+pub fn Ensemble.set(
+  edit self,
+  edit tx: Tx,
+  caller: ClientId,
+  tag: Name,
+  timing: Timing,
+  parts: [Part],
+) -> Bar {
   require parts.size > 0
 
   // **Together.** Every voice that's named switches at the bar that the caller is told, and had not
@@ -353,8 +360,13 @@ pub fn Ensemble.set(edit self, edit tx: Tx, caller: ClientId, tag: Name, parts: 
     }
   }
 
-  // No earlier bar would do, and no other voice is touched.
+  // That's the bar that was asked for, counting from the voice that's furthest on. No other voice
+  // is touched.
   claim if succeeds {
+    timing.picks((old self).earliest_bar(parts.map(part => part.voice)), result)
+  }
+
+  claim if succeeds and timing is :earliest {
     any part in parts {
       (old @streams).get(part.voice) is some(was) and was.voice.next_bar() == result
     }
@@ -368,11 +380,11 @@ pub fn Ensemble.set(edit self, edit tx: Tx, caller: ClientId, tag: Name, parts: 
 
   // **Mistakes.** An edit that's refused changes nothing, and only these are refused.
   claim if fails { identical(self, old self) }
-  claim succeeds == (old self).can_switch(parts.map(part => part.voice))
+  claim succeeds == (old self).can_switch(parts.map(part => part.voice), timing)
 
-  // **Silencing.** However many edits are waiting for an open voice, one for that voice alone is
+  // **Silencing.** However many edits are waiting for an open voice, a SET for that voice alone is
   // accepted, and starts at its next bar.
-  claim if parts is [only] and (old @streams).get(only.voice) is some(was) {
+  claim if timing is :earliest and parts is [only] and (old @streams).get(only.voice) is some(was) {
     succeeds and result == was.voice.next_bar()
   }
 
@@ -393,7 +405,7 @@ pub fn Ensemble.set(edit self, edit tx: Tx, caller: ClientId, tag: Name, parts: 
   claim @settles_only_as(old self, :replaced)
 
   names = parts.map(part => part.voice)
-  bar = @check_switch(names)
+  bar = @check_switch(names, timing)
   call = @calls.begin(caller, tag, bar, names)
   spec begun = @calls
   for at, part in parts {
@@ -427,29 +439,38 @@ pub fn Ensemble.set(edit self, edit tx: Tx, caller: ClientId, tag: Name, parts: 
     }
 
     replaced = @streams.at_to_edit(part.voice).voice
-      .schedule(Edit { call, kind: :set, bar, pattern: part.pattern })
+      .schedule(Edit { call, kind: timing.kind(), bar, pattern: part.pattern })
     @calls.settle_all(edit tx, replaced, part.voice, :replaced)
   }
 
   bar
 }
 
-// The voices are all open, none is named twice, and each has room for one more edit.
-spec fn Ensemble.can_switch(self, names: [Name]) -> Bool {
-  every i in 0..names.size {
-    every j in 0..names.size {
-      (i == j or names[i] != names[j])
-        and @streams.get(names[i]) is some(one)
-        and @streams.get(names[j]) is some(another)
-        and one.voice.has_room_for(:set, another.voice.next_bar())
+// The voices are all open and none is named twice. The timing picks a bar, for which each has room.
+spec fn Ensemble.can_switch(self, names: [Name], timing: Timing) -> Bool {
+  @are_distinct_and_open(names) and any bar: Bar {
+    timing.picks(@earliest_bar(names), bar) and every name in names {
+      @streams.get(name) is some(stream) and stream.voice.has_room_for(timing.kind(), bar)
     }
   }
 }
 
+spec fn Ensemble.are_distinct_and_open(self, names: [Name]) -> Bool {
+  every j in 0..names.size {
+    @streams.has(names[j]) and every i in 0..j { names[i] != names[j] }
+  }
+}
+
+// The first bar that none of these voices has begun.
+spec fn Ensemble.earliest_bar(self, names: [Name]) -> Int {
+  names.map(name => @streams.get(name)?.voice.next_bar() else 0).max() else 0
+}
+
 // Returns the bar at which these voices can switch.
-fn Ensemble.check_switch(self, names: [Name]) -> Bar {
-  claim succeeds == @can_switch(names)
-  claim if succeeds and names.size > 0 {
+pub fn Ensemble.check_switch(self, names: [Name], timing: Timing) -> Bar {
+  claim succeeds == @can_switch(names, timing)
+  claim if succeeds { timing.picks(@earliest_bar(names), result) }
+  claim if succeeds and timing is :earliest and names.size > 0 {
     any name in names { @streams.get(name)?.voice.next_bar() == result }
   }
 
@@ -457,7 +478,7 @@ fn Ensemble.check_switch(self, names: [Name]) -> Bar {
     every name in names {
       @streams.get(name) is some(stream)
         and stream.voice.next_bar() <= result
-        and stream.voice.has_room_for(:set, result)
+        and stream.voice.has_room_for(timing.kind(), result)
     }
   }
 
@@ -470,8 +491,8 @@ fn Ensemble.check_switch(self, names: [Name]) -> Bar {
     if names[..i].has(name) { fail Refusal.named_twice(name) }
   }
 
-  bar = @next_bar_of(names)
-  if not names.all(name => @streams.at(name).voice.has_room_for(:set, bar)) {
+  bar = timing.bar_from(@next_bar_of(names))
+  if not names.all(name => @streams.at(name).voice.has_room_for(timing.kind(), bar)) {
     fail Refusal.too_many_edits
   }
 

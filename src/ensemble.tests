@@ -13,7 +13,7 @@ fn Rehearsal.new(drums_from: Bar, bass_from: Bar) -> Rehearsal {
 
 fn Rehearsal.set(edit self, tag: Name, voices: [Name]) -> Bar {
   parts = voices.map(voice => Part { voice, pattern: Frozen.of(notation.parse("a")) })
-  @stage.set(edit @tx, @client, tag, parts)
+  @stage.set(edit @tx, @client, tag, :earliest, parts)
 }
 
 fn Rehearsal.play(edit self, voice: Name, bars: Bar) {

@@ -243,7 +243,127 @@ test "a performer is told if an edit never plays, and can leave without undoing 
   })
 }
 
+// ## Cues
+
+// The drums play `bd` and stand at 11/2, and the bass plays `c2` and stands at 5. So the earliest
+// bar is 6 for the drums, and 5 for the bass alone.
+fn with_concert(scenario: fn()) {
+  with_server(() => {
+    expect send("player", "0 OPEN drums 0\n0 OPEN bass 0") == ["0 OK 0", "0 OK 0"]
+    expect send("ann", "0 SET drums = bd; bass = c2") == ["0 WAIT 0"]
+    _ = send("player", "0 CREDIT drums 11/2\n0 CREDIT bass 5")
+    expect receive("ann") == ["0 OK 0"]
+    scenario()
+  })
+}
+
+test "a tweak, a fill and a drop each play at their own bar" with scenarios {
+  with_concert(() => {
+    expect send("ann", "1 CUE %8 drums = bd bd; bass = <e2 g2>") == ["1 WAIT 8"]
+    expect send("ann", "2 CUE 7 drums = sn*2") == ["2 WAIT 7"]
+    expect send("ann", "3 SET drums = hh") == ["3 WAIT 6"]
+    expect send("player", "4 CREDIT drums 7/2") == [
+      "4 NOTE drums 6 1 hh",
+      "4 NOTE drums 7 1/2 sn",
+      "4 NOTE drums 15/2 1/2 sn",
+      "4 NOTE drums 8 1/2 bd",
+      "4 NOTE drums 17/2 1/2 bd",
+      "4 OK 9",
+    ]
+    expect receive("ann") == ["3 OK 6", "2 OK 7"]
+    expect send("player", "5 CREDIT bass 4") == [
+      "5 NOTE bass 5 1 c2", "5 NOTE bass 6 1 c2", "5 NOTE bass 7 1 c2", "5 NOTE bass 8 1 e2",
+      "5 OK 9",
+    ]
+    expect receive("ann") == ["1 OK 8"]
+  })
+}
+
+const cue_usage = "CUE when voice = pattern, where when is a bar, or a phrase from %1 to %256"
+
+test "a cue is for the bar or the phrase that it names, if that's within reach" with scenarios {
+  (line, reply) = each(
+    ("CUE 5 drums = a; bass = a", "ERR late the earliest bar that can be cued is 6"),
+    ("cue 5 bass = a", "WAIT 5"),
+    ("CUE %5 bass = a", "WAIT 5"),
+    ("CUE %5 drums = a", "WAIT 10"),
+    ("CUE %1 drums = a", "WAIT 6"),
+    ("CUE %256 drums = a", "WAIT 256"),
+    ("CUE 262 drums = a", "WAIT 262"),
+    ("CUE 263 drums = a", "ERR limit the latest bar that can be cued is 262"),
+    ("CUE 2 drums = bd [sn", "ERR pattern drums 7 expected ]"),
+    ("CUE 2 nobody = a", "ERR not-open nobody has no player"),
+    ("CUE 263 drums = a; drums = b", "ERR syntax drums is named twice"),
+  )
+  with_concert(() => { expect send("bo", "1 {line}") == ["1 {reply}"] })
+}
+
+test "a malformed cue is refused" with scenarios {
+  rest = each(
+    "%0 drums = a",
+    "%257 drums = a",
+    "15/2 drums = a",
+    "1000000001 drums = a",
+    "drums = a",
+    "% 8 drums = a",
+    "%%8 drums = a",
+    "-8 drums = a",
+    "+8 drums = a",
+    "8drums = a",
+    "8 drums",
+    "8",
+    "",
+  )
+  with_concert(() => {
+    expect send("bo", "1 CUE {rest}") == ["1 ERR syntax expected {cue_usage}"]
+  })
+}
+
+test "a phrase can begin at the first bar or the last, and no later" with scenarios {
+  with_server(() => {
+    expect send("ann", "1 OPEN late 999999999\n2 OPEN early 0") == ["1 OK 999999999", "2 OK 0"]
+    expect send("ann", "3 CUE %7 early = a") == ["3 WAIT 0"]
+    expect send("ann", "4 CUE %256 late = a") == ["4 WAIT 1000000000"]
+    expect send("ann", "5 CUE %7 late = a")
+      == ["5 ERR limit the next phrase would begin after the last bar"]
+  })
+}
+
+test "a voice holds 16 cues, which leave room for a SET" with scenarios {
+  with_concert(() => {
+    for bar in 10..=25 {
+      expect send("ann", "{bar} CUE {bar} drums = a") == ["{bar} WAIT {bar}"]
+    }
+
+    expect send("ann", "1 CUE 26 bass = a; drums = a")
+      == ["1 ERR limit too many edits are waiting for one voice"]
+    expect send("ann", "2 SHOW bass") == ["2 PLAYING bass c2", "2 OK 5"]
+    expect send("ann", "3 CUE 25 drums = b") == ["3 WAIT 25", "25 MISSED 25 drums=replaced"]
+    expect send("ann", "4 SET drums = ~") == ["4 WAIT 6"]
+    expect send("ann", "5 SHOW drums").count(line => line.starts_with("5 QUEUED drums ")) == 17
+  })
+}
+
 // ## Seeing what waits
+
+test "an edit is shown as queued until its bar has begun" with scenarios {
+  with_concert(() => {
+    expect send("ann", "1 CUE 16 drums =   bd  [sn]  \n2 SET drums = ~")
+      == ["1 WAIT 16", "2 WAIT 6"]
+    lines: List<Text> = [
+      "3 PLAYING drums bd",
+      "3 QUEUED drums 6 set ~",
+      "3 QUEUED drums 16 cue bd  [sn]",
+    ]
+    expect send("ann", "3 show drums") == lines + ["3 OK 11/2"]
+    _ = send("player", "4 CREDIT drums 1/2")
+    expect send("ann", "3 show drums") == lines + ["3 OK 6"]
+    _ = send("player", "5 CREDIT drums 1/4")
+    expect receive("ann") == ["2 OK 6"]
+    expect send("ann", "3 show drums")
+      == ["3 PLAYING drums ~", "3 QUEUED drums 16 cue bd  [sn]", "3 OK 25/4"]
+  })
+}
 
 test "anyone can see what a voice is playing, and its waiting edits as they were typed"
     with scenarios {
@@ -371,6 +491,9 @@ fn perform(tag: Int, action: Action) -> (Client, List<Text>) {
     :set(client, voice, beats) => (client, "SET {voice.name} = {tag}*{beats}")
     :set_two(client, first, second, beats) =>
       (client, "SET {first.name} = {tag}*{beats}; {second.name} = {tag}*{beats}")
+    :cue(client, when, voice, beats) => (client, "CUE {when.text()} {voice.name} = {tag}*{beats}")
+    :cue_two(client, when, first, second) =>
+      (client, "CUE {when.text()} {first.name} = {tag}*1; {second.name} = {tag}*1")
     :set_with_mistake(client, first, second) =>
       (client, "SET {first.name} = {tag}; {second.name} = [{tag}")
     :close(client, voice) => (client, "CLOSE {voice.name}")
@@ -404,6 +527,7 @@ test "the server agrees with a plain model" (actions: Actions) with scenarios {
     :open(:bo, :keys, 2),
     :set(:bo, :drums, 2),
     :set(:ann, :bass, 3),
+    :cue_two(:bo, :bar(2), :drums, :keys),
   ]
   after =
     Instrument.all.flat_map(voice => Client.all.map(client => Action.credit(client, voice, 30)))

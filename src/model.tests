@@ -1,5 +1,5 @@
 // A plain model of the server, for main.tests. It calls none of the real code. It counts time in
-// twelfths of a bar, and keeps every edit for ever.
+// twelfths of a bar, and keeps every edit for ever, unless it's taken away while it waits.
 
 pub table Client {
   ann
@@ -21,19 +21,37 @@ pub type FarBar = Int where 63 <= it <= 70
 // Every pattern is its call's tag, this many times in a bar.
 pub type Beats = Int where 1 <= it <= 4
 
+pub type NearBar = Int where 0 <= it <= 5
+pub type Phrase = Int where 1 <= it <= 4
+
+// These are on both sides of the latest bar that can be cued.
+pub type DistantBar = Int where 255 <= it <= 261
+
+pub type When = bar(NearBar) | distant_bar(DistantBar) | phrase(Phrase)
+
+pub fn When.text(self) -> Text {
+  match self {
+    :bar(bar) => "{bar}"
+    :distant_bar(bar) => "{bar}"
+    :phrase(length) => "%{length}"
+  }
+}
+
 pub type Action =
   | open(Client, Instrument, FirstBar?)
   | open_far(Client, Instrument, FarBar)
   | credit(Client, Instrument, Twelfths)
   | set(Client, Instrument, Beats)
   | set_two(Client, Instrument, Instrument, Beats)
+  | cue(Client, When, Instrument, Beats)
+  | cue_two(Client, When, Instrument, Instrument)
   | set_with_mistake(Client, Instrument, Instrument)
   | close(Client, Instrument)
   | show(Client, Instrument)
   | disconnect(Client)
 
 data Stream { player: Client, sent: Int, edits: List<Edit> = [] }
-data Edit { tag: Int, bar: Int, beats: Int }
+data Edit { tag: Int, kind: Text, bar: Int, beats: Int }
 
 // A call has no caller once that has disconnected.
 data Call { tag: Int, caller: Client?, bar: Int, outcomes: Map<Instrument, Text> }
@@ -62,8 +80,10 @@ pub fn Model.act(edit self, tag: Int, action: Action) {
       for _ in 0..twelfths { @send_twelfth(tag, voice) }
       @tell(client, "{tag} OK {in_bars(@streams[voice].sent)}")
     }
-    :set(client, voice, beats) => @set(tag, client, [voice], beats)
-    :set_two(client, first, second, beats) => @set(tag, client, [first, second], beats)
+    :set(client, voice, beats) => @set(tag, client, none, [voice], beats)
+    :set_two(client, first, second, beats) => @set(tag, client, none, [first, second], beats)
+    :cue(client, when, voice, beats) => @set(tag, client, when, [voice], beats)
+    :cue_two(client, when, first, second) => @set(tag, client, when, [first, second], 1)
     :set_with_mistake(client, _, _) => @tell(client, "{tag} ERR pattern")
     :close(client, voice) => if @is_allowed(tag, client, voice) {
       @close(voice)
@@ -108,21 +128,57 @@ fn Model.open(edit self, tag: Int, player: Client, voice: Instrument, bar: Int) 
   @tell(player, "{tag} OK {bar}")
 }
 
-fn Model.set(edit self, tag: Int, caller: Client, voices: [Instrument], beats: Int) {
+// With a `when`, this is a CUE.
+fn Model.set(edit self, tag: Int, caller: Client, when: When?, voices: [Instrument], beats: Int) {
   if not voices.all(voice => @streams.has(voice)) { return @tell(caller, "{tag} ERR not-open") }
   if Set.of(voices).size < voices.size { return @tell(caller, "{tag} ERR syntax") }
 
-  bar = @first_unsent_bar(voices)
+  earliest = @first_unsent_bar(voices)
+  var bar = earliest
+  match when {
+    none => {}
+    some(:bar(asked)) => bar = asked
+    some(:distant_bar(asked)) => bar = asked
+    some(:phrase(length)) => while bar % length != 0 { bar += 1 }
+  }
+
+  if bar < earliest { return @tell(caller, "{tag} ERR late") }
+  if bar - earliest > 256 { return @tell(caller, "{tag} ERR limit") }
+
+  kind = if when is none { "set" } else { "cue" }
+  if voices.any(voice => @kept(voice, bar).count(each => each.kind == kind) == 16) {
+    return @tell(caller, "{tag} ERR limit")
+  }
+
   for voice in voices {
-    @settle(voice, "replaced", call => call.bar >= bar)
-    @streams[voice].edits.push(Edit { tag, bar, beats })
+    kept = @kept(voice, bar)
+    for each in @waiting(voice) {
+      if not kept.has(each) { @take_away(voice, each.tag, "replaced") }
+    }
+
+    @streams[voice].edits.push(Edit { tag, kind, bar, beats })
+    @streams[voice].edits.sort_by(each => each.bar)
   }
 
   @calls.push(Call { tag, caller, bar, outcomes: Map.of(voices, voice => (voice, copy "waiting")) })
   @tell(caller, "{tag} WAIT {bar}")
 }
 
-// A bar is played by the latest edit that asked for it, or for a bar before it.
+fn Model.waiting(self, voice: Instrument) -> List<Edit> {
+  @streams[voice].edits.filter(each => each.bar * 12 >= @streams[voice].sent)
+}
+
+// The waiting edits that a new one for this bar leaves alone.
+fn Model.kept(self, voice: Instrument, bar: Int) -> List<Edit> {
+  @waiting(voice).filter(each => each.bar < bar or (each.bar > bar and each.kind == "cue"))
+}
+
+fn Model.take_away(edit self, voice: Instrument, tag: Int, outcome: Str) {
+  @streams[voice].edits.retain(each => each.tag != tag)
+  @settle(voice, outcome, call => call.tag == tag)
+}
+
+// A bar is played by the edit for that bar, or else for the nearest before it.
 fn Model.send_twelfth(edit self, tag: Int, voice: Instrument) {
   Stream { player, sent, edits } = copy @streams[voice]
   @streams[voice].sent += 1
@@ -140,10 +196,8 @@ fn Model.show(edit self, tag: Int, client: Client, voice: Instrument) {
     copy @streams.get(voice) else return @tell(client, "{tag} ERR not-open")
   playing = edits.last_where(each => each.bar * 12 < sent).map(each => "{each.tag}*{each.beats}")
   @tell(client, "{tag} PLAYING {voice.name} {playing else "~"}")
-  for each in edits.sorted_by(each => each.bar) {
-    if @calls.any(call => call.tag == each.tag and call.outcomes[voice] == "waiting") {
-      @tell(client, "{tag} QUEUED {voice.name} {each.bar} set {each.tag}*{each.beats}")
-    }
+  for each in @waiting(voice) {
+    @tell(client, "{tag} QUEUED {voice.name} {each.bar} {each.kind} {each.tag}*{each.beats}")
   }
 
   @tell(client, "{tag} OK {in_bars(sent)}")

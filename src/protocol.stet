@@ -7,9 +7,11 @@ import ./name { Name }
 import ./notation
 import ./pattern { Note }
 import ./refusal { Refusal }
+import ./timing { Phrase, Timing }
 import ./voice { Stretch }
 
 const set_usage = "SET voice = pattern, with a semicolon before each further voice"
+const cue_usage = "CUE when voice = pattern, where when is a bar, or a phrase from %1 to %256"
 
 pub type Command =
   | open(voice: Name, first_bar: Bar?)
@@ -17,6 +19,7 @@ pub type Command =
   | close(voice: Name)
   | show(voice: Name)
   | set(parts: List<Part>, is_lone_rest: Bool)  // A lone rest is just `voice = ~`.
+  | cue(timing: Timing, parts: List<Part>)
 
 // Returns the word that the line begins with, if that's a valid tag.
 pub fn tag_of(line: Str) -> Name? { Name.of(try line.words().first()) }
@@ -42,6 +45,7 @@ pub fn parse_command(line: Str) -> Command fails Refusal {
     "CLOSE" => parse_close(arguments) else fail Refusal.usage("CLOSE voice")
     "SHOW" => parse_show(arguments) else fail Refusal.usage("SHOW voice")
     "SET" => parse_set(without_first_word(without_first_word(line)))
+    "CUE" => parse_cue(without_first_word(without_first_word(line)))
     else => fail Refusal.unknown_command
   }
 }
@@ -49,7 +53,7 @@ pub fn parse_command(line: Str) -> Command fails Refusal {
 fn parse_open(arguments: [Str]) -> Command? {
   match arguments {
     [voice] => :open(try Name.of(voice), none)
-    [voice, bar] => :open(try Name.of(voice), try Bar.of(try bar.parse_digits(10)))
+    [voice, bar] => :open(try Name.of(voice), try parse_bar(bar))
     else => none
   }
 }
@@ -75,13 +79,31 @@ fn without_first_word(text: Str) -> Str {
 
 // This goes by how the rest is written, since `[~]` and `<~>` are read as the same pattern.
 fn parse_set(text: Str) -> Command fails Refusal {
-  :set(text.split(';').map(parse_part), text.cut('=').1?.trim() == "~")
+  :set(parse_parts(text, set_usage), text.cut('=').1?.trim() == "~")
 }
 
-fn parse_part(text: Str) -> Part fails Refusal {
+fn parse_cue(text: Str) -> Command fails Refusal {
+  timing = parse_timing(text.words().first() else "") else fail Refusal.usage(cue_usage)
+  :cue(timing, parse_parts(without_first_word(text), cue_usage))
+}
+
+fn parse_timing(word: Str) -> Timing? {
+  match word.strip_prefix("%") {
+    some(length) => :phrase(try Phrase.of(try length.parse_digits(10)))
+    none => :at(try parse_bar(word))
+  }
+}
+
+fn parse_bar(word: Str) -> Bar? { Bar.of(try word.parse_digits(10)) }
+
+fn parse_parts(text: Str, usage: Str) -> List<Part> fails Refusal {
+  text.split(';').map(part => parse_part(part, usage))
+}
+
+fn parse_part(text: Str, usage: Str) -> Part fails Refusal {
   (before, after) = text.cut('=')
-  voice = Name.of(before.trim()) else fail Refusal.usage(set_usage)
-  source = after else fail Refusal.usage(set_usage)
+  voice = Name.of(before.trim()) else fail Refusal.usage(usage)
+  source = after else fail Refusal.usage(usage)
   parsed = notation.parse(source.trim()) catch mistake { fail Refusal.bad_pattern(voice, mistake) }
   Part { voice, pattern: Frozen.of(parsed) }
 }
@@ -121,7 +143,7 @@ spec fn lines_for(tag: Str, voice: Name, notes: [Note]) -> [u8] {
   notes.flat_map(note => "{tag} NOTE {voice} {note.start} {note.length} {note.sound}\n".bytes)
 }
 
-// The last line of a SET's reply.
+// The last line of the reply to a SET or a CUE.
 pub fn finished_line(call: Call) -> Text {
   // It says OK only if every one of the call's voices has played the edit.
   claim if every _, outcome in call.outcomes { outcome is :playing } {

@@ -14,6 +14,9 @@ pub type Refusal =
   | named_twice(Name)
   | too_many_voices
   | too_far_ahead(latest: Bar)
+  | late(earliest: Bar)
+  | cue_too_far_ahead(latest: Bar)
+  | phrase_out_of_range
   | too_many_edits
   | replaces_too_much
   | too_much_credit
@@ -33,6 +36,9 @@ pub fn Refusal.describe(self) -> Text {
     :named_twice(voice) => "syntax {voice} is named twice"
     :too_many_voices => "limit too many voices are open"
     :too_far_ahead(latest) => "limit the latest bar that a voice can open at is {latest}"
+    :late(earliest) => "late the earliest bar that can be cued is {earliest}"
+    :cue_too_far_ahead(latest) => "limit the latest bar that can be cued is {latest}"
+    :phrase_out_of_range => "limit the next phrase would begin after the last bar"
     :too_many_edits => "limit too many edits are waiting for one voice"
     :replaces_too_much => "limit that would replace too many edits at once"
     :too_much_credit => "limit that's too much credit for one call"

@@ -10,6 +10,7 @@ import ./fraction { Bar }
 import ./name { Name }
 import ./protocol { Command }
 import ./refusal { Refusal }
+import ./timing { Timing }
 import ./voice { Stretch }
 
 const max_line_size = 8192
@@ -19,7 +20,7 @@ const max_memory = 16 << 20
 const no_tag = "*"
 
 // A player in the middle of a long bar holds about half of this, in a batch of notes and its
-// buffers. The other half covers its voices, the last SET that gets in as the patterns' share
+// buffers. The other half covers its voices, the last edit that gets in as the patterns' share
 // fills, and the answers to its rests, of which it can be owed one for each voice.
 const memory_per_connection = 512 << 10
 
@@ -91,7 +92,7 @@ fn has_finished_call(client: ClientId) -> Bool {
 }
 
 fn send_finished_calls(edit connection: listener.Connection, client: ClientId) {
-  // A SET is only answered with a call that was just taken from this client's outbox.
+  // An edit is only answered with a call that was just taken from this client's outbox.
   claim before Ensemble.take_finished_call(_, caller) { caller == client }
   claim before protocol.finished_line(call) {
     last shared_state.change<Ensemble, Call?>(_, _) returned some(taken) and identical(call, taken)
@@ -158,7 +159,7 @@ fn run(edit connection: listener.Connection, client: ClientId, tag: Name, comman
       :credit(_, _) => Ensemble.grant returned _
       :close(_) => Ensemble.close returned _
       :show(_) => Ensemble.show returned _
-      :set(_, _) => Ensemble.set returned _
+      :set(_, _) | :cue(_, _) => Ensemble.set returned _
     }
   }
 
@@ -166,24 +167,29 @@ fn run(edit connection: listener.Connection, client: ClientId, tag: Name, comman
     shared_state.change failed _ or has_memory_for_patterns returned false
   }
 
-  // A lone rest reaches the ensemble however full the patterns' memory is, and no other SET does.
+  // A lone rest reaches the ensemble however full the patterns' memory is, and no other edit does.
   claim if command is :set(_, true) {
     has_memory_for_patterns never called and switch_voices called
   }
 
-  claim before Ensemble.set(_, _, _, _, _) {
+  claim before Ensemble.set(_, _, _, _, _, _) {
     command is :set(_, true) or last has_memory_for_patterns returned true
   }
 
-  // A SET is one change, which has all of its parts.
-  claim if command is :set(_, _) { shared_state.change.calls.size <= 1 }
-  claim before Ensemble.set(_, _, caller, its_tag, parts) {
-    caller == client and its_tag == tag and command is :set(asked, _) and identical(parts, asked)
+  // A SET or a CUE is one change, which has its timing and all of its parts.
+  spec is_edit = command is :set(_, _) | :cue(_, _)
+  claim if is_edit { shared_state.change.calls.size <= 1 }
+  claim before Ensemble.set(_, _, caller, its_tag, timing, parts) {
+    caller == client and its_tag == tag and match command {
+      :set(asked, _) => timing is :earliest and identical(parts, asked)
+      :cue(when, asked) => timing == when and identical(parts, asked)
+      else => false
+    }
   }
 
   // It's only refused if that wasn't committed. If it ran out of memory, the runtime says whether
   // it was.
-  claim if command is :set(_, _) and fails Refusal(refusal) and refusal is not :replaces_too_much {
+  claim if is_edit and fails Refusal(refusal) and refusal is not :replaces_too_much {
     shared_state.change never returned _
   }
 
@@ -211,9 +217,20 @@ fn run(edit connection: listener.Connection, client: ClientId, tag: Name, comman
     :show(voice) => show(edit connection, tag, voice)
     :set(parts, is_lone_rest) => {
       if not is_lone_rest and not has_memory_for_patterns() { fail Refusal.out_of_memory }
-      bar = switch_voices(client, tag, parts)
+      bar = switch_voices(client, tag, :earliest, parts)
 
       // The call finishes later. Meanwhile this client may be the one that has to grant credit.
+      connection.send("{tag} WAIT {bar}\n")
+    }
+    :cue(timing, parts) => {
+      if not has_memory_for_patterns() {
+        // A mistake in the cue is reported ahead of a full memory.
+        names = parts.map(part => part.voice)
+        _ = shared_state.read(Stage, stage => stage.check_switch(names, timing))
+        fail Refusal.out_of_memory
+      }
+
+      bar = switch_voices(client, tag, timing, parts)
       connection.send("{tag} WAIT {bar}\n")
     }
   }
@@ -240,10 +257,10 @@ fn has_memory_for_patterns() -> Bool {
 
 // A change copies every call whose edit it replaces, which can take more memory than a connection
 // has. So it gets a task of its own, and running out refuses the call rather than disconnecting.
-fn switch_voices(client: ClientId, tag: Name, parts: [Part]) -> Bar {
+fn switch_voices(client: ClientId, tag: Name, timing: Timing, parts: [Part]) -> Bar {
   limits = tasks.Limits { memory: max_memory }
   tasks.isolated(limits, count_frozen: false, count_nested: false, () => {
-    shared_state.change(Stage, (stage, tx) => stage.set(edit tx, client, tag, parts))
+    shared_state.change(Stage, (stage, tx) => stage.set(edit tx, client, tag, timing, parts))
   }) catch tasks.StopReport(report) {
     if report.reason is :memory and not report.had_side_effect { fail Refusal.replaces_too_much }
     fail listener.EndReason.aborted
