@@ -12,7 +12,7 @@ const call_finished = tasks.Notify.new()
 pub type ClientId = Int
 
 // What has become of a call's edit of one voice.
-pub type Outcome = waiting | playing | replaced | closed
+pub type Outcome = waiting | playing | replaced | closed | cancelled
 
 pub data Call {
   id: ProofOnly<CallId>,
@@ -164,6 +164,11 @@ pub fn Calls.settle_all(edit self, edit tx: Tx, ids: [CallId], voice: Name, outc
 
     @settle(edit tx, id, voice, outcome)
   }
+}
+
+// Returns the voices in which an unfinished call's edit has this outcome.
+pub fn Calls.voices_with(self, id: CallId, outcome: Outcome) -> List<Name> {
+  @unfinished.at(id).outcomes.filter_map((voice, its) => if its == outcome { voice } else { none })
 }
 
 pub fn Calls.has_finished(self, client: ClientId) -> Bool {

@@ -499,6 +499,18 @@ pub fn Ensemble.check_switch(self, names: [Name], timing: Timing) -> Bar {
   bar
 }
 
+// Withdraws the whole call whose edit waits for this voice at this bar.
+pub fn Ensemble.cancel(edit self, edit tx: Tx, name: Name, bar: Bar) {
+  stream = @streams.get(name) else fail Refusal.not_open(name)
+  call = stream.voice.call_waiting_at(bar) else fail Refusal.not_waiting(name, bar)
+  if not @calls.voices_with(call, :playing).is_empty() { fail Refusal.already_played }
+
+  for waiting in @calls.voices_with(call, :waiting) {
+    @streams.at_to_edit(waiting).voice.withdraw(call)
+    @calls.settle(edit tx, call, waiting, :cancelled)
+  }
+}
+
 pub fn Ensemble.has_finished_call(self, client: ClientId) -> Bool { @calls.has_finished(client) }
 
 pub fn Ensemble.take_finished_call(edit self, client: ClientId) -> Call? {

@@ -385,6 +385,69 @@ test "anyone can see what a voice is playing, and its waiting edits as they were
   })
 }
 
+// ## Cancelling
+
+test "cancelling an edit doesn't bring back those that it replaced" with scenarios {
+  with_concert(() => {
+    expect send("ann", "1 SET drums = a; bass = a") == ["1 WAIT 6"]
+    expect send("ann", "2 CUE 5 bass = b") == ["2 WAIT 5"]
+    expect send("ann", "3 CUE 6 drums = c")
+      == ["3 WAIT 6", "1 MISSED 6 drums=replaced bass=replaced"]
+    expect send("ann", "4 SET drums = d") == ["4 WAIT 6", "3 MISSED 6 drums=replaced"]
+    expect send("ann", "5 CANCEL drums 6") == ["5 OK", "4 MISSED 6 drums=cancelled"]
+    expect send("player", "6 CREDIT drums 3/2") == ["6 NOTE drums 6 1 bd", "6 OK 7"]
+    expect send("player", "7 CREDIT bass 2") == ["7 NOTE bass 5 1 b", "7 NOTE bass 6 1 b", "7 OK 7"]
+  })
+}
+
+test "anyone can cancel a whole call by one of its voices, and other edits still wait"
+    with scenarios {
+  with_concert(() => {
+    expect send("ann", "1 CUE 8 drums = a; bass = a\n2 CUE 12 bass = b")
+      == ["1 WAIT 8", "2 WAIT 12"]
+    expect send("bo", "3 CANCEL bass 8") == ["3 OK"]
+    expect receive("ann") == ["1 MISSED 8 drums=cancelled bass=cancelled"]
+    expect send("ann", "4 cancel drums 8")
+      == ["4 ERR not-waiting drums has no edit waiting for bar 8"]
+    expect send("ann", "5 CANCEL bass 11")
+      == ["5 ERR not-waiting bass has no edit waiting for bar 11"]
+    expect send("ann", "6 CANCEL keys 8") == ["6 ERR not-open keys has no player"]
+    expect sounds_in(send("player", "7 CREDIT drums 15/2")) == List<Text>.filled(7, "bd")
+    expect sounds_in(send("player", "8 CREDIT bass 8")) == List<Text>.filled(7, "c2") + ["b"]
+  })
+}
+
+const already_played = "ERR late one of that call's voices has already played it"
+
+test "a call can't be cancelled once any voice has played it" with scenarios {
+  with_concert(() => {
+    expect send("ann", "1 CUE 8 drums = a; bass = a") == ["1 WAIT 8"]
+    _ = send("player", "0 CREDIT drums 11/4")
+    expect send("ann", "3 CANCEL bass 8") == ["3 {already_played}"]
+    expect send("ann", "4 CANCEL drums 8")
+      == ["4 ERR not-waiting drums has no edit waiting for bar 8"]
+    expect send("player", "0 CREDIT bass 4").has("0 NOTE bass 8 1 a")
+    expect receive("ann") == ["1 OK 8"]
+
+    expect send("ann", "2 CUE 16 drums = b; bass = b") == ["2 WAIT 16"]
+    expect send("player", "0 CLOSE bass") == ["0 OK"]
+    expect send("ann", "5 CANCEL drums 16") == ["5 OK", "2 MISSED 16 drums=cancelled bass=closed"]
+  })
+}
+
+test "that's so even if its caller has left, and the voice that played it has closed"
+    with scenarios {
+  with_concert(() => {
+    expect send("ann", "1 CUE 6 drums = a; bass = a") == ["1 WAIT 6"]
+    close("ann")
+    wait(1s)
+    expect send("player", "2 CREDIT drums 1\n3 CLOSE drums")
+      == ["2 NOTE drums 6 1 a", "2 OK 13/2", "3 OK"]
+    expect send("bo", "1 CANCEL bass 6") == ["1 {already_played}"]
+    expect sounds_in(send("player", "4 CREDIT bass 2")) == ["c2", "a"]
+  })
+}
+
 // ## Several clients at once
 
 // Returns the sounds in a reply's NOTE lines.
@@ -435,6 +498,36 @@ test "of the edits that are made at once, one plays in every voice, and the rest
     for i, lines in early {
       last = if heard[0] == "{i}" { "1 OK 0" } else { "1 MISSED 0 drums=replaced bass=replaced" }
       expect lines + receive("performer-{i}") == ["1 WAIT 0", last]
+    }
+  })
+}
+
+test "a cue that's cancelled as it's reached is heard in every voice or in none" with scenarios {
+  with_concert(() => {
+    expect send("ann", "1 CUE 7 drums = a; bass = a") == ["1 WAIT 7"]
+    calls = [
+      ("player", "2 CREDIT drums 5/2"),
+      ("bo", "1 CANCEL bass 7"),
+      ("cy", "1 CANCEL bass 7"),
+      ("di", "1 SHOW drums"),
+    ]
+    replies = simulate(only: [], () => tasks.map(calls, ((client, lines)) => send(client, lines)))
+    heard = sounds_in(replies[0] + send("player", "3 CREDIT bass 3"))
+    cancels = (replies[1] + replies[2]).sorted()
+
+    // SHOW sees the cue waiting, or else what became of it.
+    shown = replies[3][..replies[3].size - 1].join(", ")
+    is_queued = shown == "1 PLAYING drums bd, 1 QUEUED drums 7 cue a"
+    if cancels.has("1 OK") {
+      expect cancels == ["1 ERR not-waiting bass has no edit waiting for bar 7", "1 OK"]
+      expect heard == ["bd", "bd", "c2", "c2", "c2"]
+      expect receive("ann") == ["1 MISSED 7 drums=cancelled bass=cancelled"]
+      expect is_queued or shown == "1 PLAYING drums bd"
+    } else {
+      expect cancels == ["1 {already_played}", "1 {already_played}"]
+      expect heard == ["bd", "a", "c2", "c2", "a"]
+      expect receive("ann") == ["1 OK 7"]
+      expect is_queued or replies[3] == ["1 PLAYING drums a", "1 OK 8"]
     }
   })
 }
@@ -498,6 +591,7 @@ fn perform(tag: Int, action: Action) -> (Client, List<Text>) {
       (client, "SET {first.name} = {tag}; {second.name} = [{tag}")
     :close(client, voice) => (client, "CLOSE {voice.name}")
     :show(client, voice) => (client, "SHOW {voice.name}")
+    :cancel(client, voice, bar) => (client, "CANCEL {voice.name} {bar}")
     :disconnect(client) => {
       close(client.name)
       wait(1s)
@@ -583,6 +677,10 @@ test "a malformed call is refused, and changes nothing" with scenarios {
     ("4 CLOSE drums bass", "CLOSE voice"),
     ("4 SHOW", "SHOW voice"),
     ("4 SHOW drums bass", "SHOW voice"),
+    ("4 CANCEL drums", "CANCEL voice bar"),
+    ("4 CANCEL drums 1 2", "CANCEL voice bar"),
+    ("4 CANCEL drums %8", "CANCEL voice bar"),
+    ("4 CANCEL drums 1000000001", "CANCEL voice bar"),
     ("4 SET", "SET voice = pattern, with a semicolon before each further voice"),
     ("4 SET drums", "SET voice = pattern, with a semicolon before each further voice"),
   )

@@ -48,6 +48,7 @@ pub type Action =
   | set_with_mistake(Client, Instrument, Instrument)
   | close(Client, Instrument)
   | show(Client, Instrument)
+  | cancel(Client, Instrument, NearBar)
   | disconnect(Client)
 
 data Stream { player: Client, sent: Int, edits: List<Edit> = [] }
@@ -90,6 +91,7 @@ pub fn Model.act(edit self, tag: Int, action: Action) {
       @tell(client, "{tag} OK")
     }
     :show(client, voice) => @show(tag, client, voice)
+    :cancel(client, voice, bar) => @cancel(tag, client, voice, bar)
     :disconnect(client) => {
       for edit call in @calls {
         if call.caller == client { call.caller = none }
@@ -201,6 +203,16 @@ fn Model.show(edit self, tag: Int, client: Client, voice: Instrument) {
   }
 
   @tell(client, "{tag} OK {in_bars(sent)}")
+}
+
+fn Model.cancel(edit self, tag: Int, client: Client, voice: Instrument, bar: Int) {
+  if not @streams.has(voice) { return @tell(client, "{tag} ERR not-open") }
+  call = copy @calls.first_where(each => each.bar == bar and each.outcomes.get(voice) == "waiting")
+    else return @tell(client, "{tag} ERR not-waiting")
+  if call.outcomes.values().has("playing") { return @tell(client, "{tag} ERR late") }
+
+  for open in @streams.keys() { @take_away(open, call.tag, "cancelled") }
+  @tell(client, "{tag} OK")
 }
 
 fn Model.close(edit self, voice: Instrument) {

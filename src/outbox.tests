@@ -15,7 +15,7 @@ fn Outbox.take_line(edit self) -> Text? { finished_line(try @take_next(caller)) 
 fn numbered_call(number: Int) -> Call {
   name = Name("{number % 10}".repeat(1 + number % 32))
   voices: List<Name> = if number % 5 == 0 { ["drums", name] } else { [name] }
-  call_for(Name("{number}"), fraction.max_bar - number, voices, Outcome.all[1 + number % 3])
+  call_for(Name("{number}"), fraction.max_bar - number, voices, Outcome.all[1 + number % 4])
 }
 
 test "calls come out as they went in, however many wait and wherever a pack ends" {

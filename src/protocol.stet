@@ -18,6 +18,7 @@ pub type Command =
   | credit(voice: Name, amount: Fraction)
   | close(voice: Name)
   | show(voice: Name)
+  | cancel(voice: Name, bar: Bar)
   | set(parts: List<Part>, is_lone_rest: Bool)  // A lone rest is just `voice = ~`.
   | cue(timing: Timing, parts: List<Part>)
 
@@ -44,6 +45,7 @@ pub fn parse_command(line: Str) -> Command fails Refusal {
     "CREDIT" => parse_credit(arguments) else fail Refusal.usage("CREDIT voice bars, such as 1/4")
     "CLOSE" => parse_close(arguments) else fail Refusal.usage("CLOSE voice")
     "SHOW" => parse_show(arguments) else fail Refusal.usage("SHOW voice")
+    "CANCEL" => parse_cancel(arguments) else fail Refusal.usage("CANCEL voice bar")
     "SET" => parse_set(without_first_word(without_first_word(line)))
     "CUE" => parse_cue(without_first_word(without_first_word(line)))
     else => fail Refusal.unknown_command
@@ -71,6 +73,11 @@ fn parse_close(arguments: [Str]) -> Command? {
 fn parse_show(arguments: [Str]) -> Command? {
   [voice] = arguments else return none
   :show(try Name.of(voice))
+}
+
+fn parse_cancel(arguments: [Str]) -> Command? {
+  [voice, bar] = arguments else return none
+  :cancel(try Name.of(voice), try parse_bar(bar))
 }
 
 fn without_first_word(text: Str) -> Str {

@@ -17,6 +17,8 @@ pub type Refusal =
   | late(earliest: Bar)
   | cue_too_far_ahead(latest: Bar)
   | phrase_out_of_range
+  | not_waiting(voice: Name, bar: Bar)
+  | already_played
   | too_many_edits
   | replaces_too_much
   | too_much_credit
@@ -39,6 +41,8 @@ pub fn Refusal.describe(self) -> Text {
     :late(earliest) => "late the earliest bar that can be cued is {earliest}"
     :cue_too_far_ahead(latest) => "limit the latest bar that can be cued is {latest}"
     :phrase_out_of_range => "limit the next phrase would begin after the last bar"
+    :not_waiting(voice, bar) => "not-waiting {voice} has no edit waiting for bar {bar}"
+    :already_played => "late one of that call's voices has already played it"
     :too_many_edits => "limit too many edits are waiting for one voice"
     :replaces_too_much => "limit that would replace too many edits at once"
     :too_much_credit => "limit that's too much credit for one call"

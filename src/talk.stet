@@ -159,6 +159,7 @@ fn run(edit connection: listener.Connection, client: ClientId, tag: Name, comman
       :credit(_, _) => Ensemble.grant returned _
       :close(_) => Ensemble.close returned _
       :show(_) => Ensemble.show returned _
+      :cancel(_, _) => Ensemble.cancel returned _
       :set(_, _) | :cue(_, _) => Ensemble.set returned _
     }
   }
@@ -215,6 +216,10 @@ fn run(edit connection: listener.Connection, client: ClientId, tag: Name, comman
       connection.send("{tag} OK\n")
     }
     :show(voice) => show(edit connection, tag, voice)
+    :cancel(voice, bar) => {
+      shared_state.change(Stage, (stage, tx) => stage.cancel(edit tx, voice, bar))
+      connection.send("{tag} OK\n")
+    }
     :set(parts, is_lone_rest) => {
       if not is_lone_rest and not has_memory_for_patterns() { fail Refusal.out_of_memory }
       bar = switch_voices(client, tag, :earliest, parts)

@@ -261,6 +261,13 @@ pub fn Voice.schedule(edit self, take change: Edit) -> List<CallId> {
   replaced.map(earlier => earlier.call)
 }
 
+// Returns the call whose edit waits for this bar, if any.
+pub fn Voice.call_waiting_at(self, bar: Bar) -> CallId? {
+  @waiting.first_where(change => change.bar == bar)?.call
+}
+
+pub fn Voice.withdraw(edit self, call: CallId) { @waiting.retain(change => change.call != call) }
+
 // **Streaming.** Each stretch begins where the last one ended, and has its bar's pattern. Its notes
 // are all that's added to the history, and sending it changes no pattern that's still to come.
 pub spec fn Voice.has_sent(self, was: Voice, stretch: Stretch) -> Bool {
