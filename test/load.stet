@@ -42,6 +42,7 @@ pub fn queue_wide_calls(
     // The crowd's edits are replaced as it goes, so that a small server has room for them.
     var guest = Client(port)
     guest.call("1 SET {everyone}", "1 WAIT 0")
+    guest.call("2 CANCEL {crowd.names[0]} 0", "2 OK")
   }
 }
 
