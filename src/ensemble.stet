@@ -16,6 +16,10 @@ pub const max_bars_per_grant = 1024
 // How far past the default bar a voice can be opened, while any other is open.
 const max_bars_ahead = 64
 
+// A change copies every call that it settles, and a busy server may have no room to copy all of a
+// voice's. So one that has more than this waiting is closed in several changes.
+const max_edits_closed_at_once = 8
+
 // A pattern, and the voice that is to play it.
 pub data Part { voice: Name, pattern: Frozen<Pattern> }
 
@@ -111,6 +115,13 @@ spec fn Ensemble.keeps_other_voices(self, was: Ensemble, name: Name) -> Bool {
   }
 }
 
+// The voice has been closed, or else it has fewer edits left to settle before it is.
+spec fn Ensemble.is_closing(self, was: Ensemble, name: Name) -> Bool {
+  if @streams.get(name) is some(now) {
+    was.streams.get(name) is some(earlier) and now.voice.waiting.size < earlier.voice.waiting.size
+  }
+}
+
 // ## Clients
 
 pub fn Ensemble.join(edit self) -> ClientId {
@@ -122,21 +133,22 @@ pub fn Ensemble.join(edit self) -> ClientId {
   @last_client
 }
 
-// Call this until it returns true. Each call closes just one of the client's voices, since a change
-// copies every call that it settles, and all of a player's may not fit in a connection's memory.
+// Call this until it returns true. Each call closes at most one of the client's voices, since a
+// change copies every call that it settles, and all of a player's may not fit in a connection's
+// memory.
 pub fn Ensemble.leave(edit self, edit tx: Tx, client: ClientId) -> Bool {
   claim if result {
     every name: Name { not @is_player(client, name) }
   } else {
     any name: Name {
-      (old self).is_player(client, name) and not @streams.has(name)
+      (old self).is_player(client, name) and @is_closing(old self, name)
     }
   }
 
   // No other player's voice is touched.
   claim every name: Name {
     identical(@streams.get(name), (old @streams).get(name))
-      or ((old self).is_player(client, name) and not @streams.has(name))
+      or ((old self).is_player(client, name) and @is_closing(old self, name))
   }
 
   claim @settles_only_as(old self, :closed)
@@ -149,7 +161,7 @@ pub fn Ensemble.leave(edit self, edit tx: Tx, client: ClientId) -> Bool {
   }
 
   first = names.first() else return true
-  @remove(edit tx, first)
+  _ = @remove(edit tx, first)
   false
 }
 
@@ -230,22 +242,31 @@ fn Ensemble.has_room_for_voice(self, player: ClientId) -> Bool {
   @streams.size() < max_voices and own_voices < max_voices_per_player
 }
 
-pub fn Ensemble.close(edit self, edit tx: Tx, player: ClientId, name: Name) {
+// Call this until it returns true, without waiting in between, so that nobody sees it half done.
+pub fn Ensemble.close(edit self, edit tx: Tx, player: ClientId, name: Name) -> Bool {
   claim succeeds == (old self).is_player(player, name)
-  claim if succeeds { not @streams.has(name) } else { identical(self, old self) }
+  claim if succeeds {
+    result == not @streams.has(name) and @is_closing(old self, name)
+  } else {
+    identical(self, old self)
+  }
+
   claim @keeps_other_voices(old self, name) and @settles_only_as(old self, :closed)
 
   @check_player(player, name)
   @remove(edit tx, name)
 }
 
-fn Ensemble.remove(edit self, edit tx: Tx, name: Name) {
-  claim not @streams.has(name) and @keeps_other_voices(old self, name)
-  claim @settles_only_as(old self, :closed)
+fn Ensemble.remove(edit self, edit tx: Tx, name: Name) -> Bool {
+  claim result == not @streams.has(name) and @is_closing(old self, name)
+  claim @keeps_other_voices(old self, name) and @settles_only_as(old self, :closed)
 
-  waiting = @streams.at(name).voice.waiting.map(change => change.call)
-  @calls.settle_all(edit tx, waiting, name, :closed)
+  withdrawn = @streams.at_to_edit(name).voice.withdraw_first(max_edits_closed_at_once)
+  @calls.settle_all(edit tx, withdrawn, name, :closed)
+  if not @streams.at(name).voice.waiting.is_empty() { return false }
+
   @streams.remove(name)
+  true
 }
 
 // Returns the time at which the voice's credit now runs out.

@@ -48,7 +48,7 @@ test "a call finishes even if its edits are replaced or their voices are closed"
   expect rehearsal.finished() == []
   rehearsal.play("bass", 1)
   expect rehearsal.finished() == ["first replaced playing"]
-  rehearsal.stage.close(edit rehearsal.tx, rehearsal.client, "drums")
+  expect rehearsal.stage.close(edit rehearsal.tx, rehearsal.client, "drums")
   expect rehearsal.finished() == ["second closed"]
 }
 

@@ -344,6 +344,25 @@ test "a voice holds 16 cues, which leave room for a SET" with scenarios {
   })
 }
 
+test "closing a voice ends all of its 16 SETs and 16 cues, in the order of their bars"
+    with scenarios {
+  is_leaving = each(false, true)
+  with_server(() => {
+    _ = send("player", "1 OPEN stalled 0")
+    _ = send("drummer", "1 OPEN fast 0")
+    for bar in 0..32 {
+      verb = if bar % 2 == 0 { "SET" } else { "CUE {bar}" }
+      expect send("ann", "{bar} {verb} fast = a; stalled = a") == ["{bar} WAIT {bar}"]
+      _ = send("drummer", "2 CREDIT fast 1")
+    }
+
+    if is_leaving { close("player") } else { expect send("player", "2 CLOSE stalled") == ["2 OK"] }
+    expect receive("ann")
+      == List<Text>.filled_by(32, bar => "{bar} MISSED {bar} fast=playing stalled=closed")
+    expect send("ann", "x SHOW stalled") == ["x ERR not-open stalled has no player"]
+  })
+}
+
 // ## Seeing what waits
 
 test "an edit is shown as queued until its bar has begun" with scenarios {

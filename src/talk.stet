@@ -24,8 +24,8 @@ const no_tag = "*"
 // fills, and the answers to its rests, of which it can be owed one for each voice.
 const memory_per_connection = 512 << 10
 
-// What one connection may need besides, until it next waits. The most is for closing a voice, which
-// copies each of the calls that wait for it twice.
+// What one connection may need besides, until it next waits. The most is for silencing a
+// voice, which copies each of the calls that it settles twice.
 const working_memory = 4 << 20
 
 // The listener would give its half of the memory to as many connections as fit. This leaves some of
@@ -157,7 +157,7 @@ fn run(edit connection: listener.Connection, client: ClientId, tag: Name, comman
     match command {
       :open(_, _) => Ensemble.open returned _
       :credit(_, _) => Ensemble.grant returned _
-      :close(_) => Ensemble.close returned _
+      :close(_) => Ensemble.close returned true
       :show(_) => Ensemble.show returned _
       :cancel(_, _) => Ensemble.cancel returned _
       :set(_, _) | :cue(_, _) => Ensemble.set returned _
@@ -212,7 +212,7 @@ fn run(edit connection: listener.Connection, client: ClientId, tag: Name, comman
       connection.send("{tag} OK {end}\n")
     }
     :close(voice) => {
-      shared_state.change(Stage, (stage, tx) => stage.close(edit tx, client, voice))
+      while not shared_state.change(Stage, (stage, tx) => stage.close(edit tx, client, voice)) {}
       connection.send("{tag} OK\n")
     }
     :show(voice) => show(edit connection, tag, voice)

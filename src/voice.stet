@@ -268,6 +268,13 @@ pub fn Voice.call_waiting_at(self, bar: Bar) -> CallId? {
 
 pub fn Voice.withdraw(edit self, call: CallId) { @waiting.retain(change => change.call != call) }
 
+// Withdraws the first `most` edits, or all of them if there are fewer, and returns their calls.
+pub fn Voice.withdraw_first(edit self, most: Size) -> List<CallId> {
+  calls = @waiting.first_items(most).map(change => change.call)
+  @waiting.remove_range(0, calls.size)
+  calls
+}
+
 // **Streaming.** Each stretch begins where the last one ended, and has its bar's pattern. Its notes
 // are all that's added to the history, and sending it changes no pattern that's still to come.
 pub spec fn Voice.has_sent(self, was: Voice, stretch: Stretch) -> Bool {

@@ -1,5 +1,6 @@
 // The loads that a script can put on the built server, to fill it in each way that there is.
 import net
+import tasks
 import ./harness { Client, max_line_size }
 
 // Opens voices and gives them long patterns, until the server refuses one.
@@ -43,6 +44,19 @@ pub fn queue_wide_calls(
     var guest = Client(port)
     guest.call("1 SET {everyone}", "1 WAIT 0")
     guest.call("2 CANCEL {crowd.names[0]} 0", "2 OK")
+  }
+}
+
+// Follows those calls with as many cues, which are as wide, for bars 16 to 31.
+pub fn queue_wide_cues(port: net.Port, crowd: Crowd, edit performer: Client) {
+  everyone = crowd.names.map(name => "{name}=a").join(";")
+  var guest = Client(port)
+  for bar in 16..32 {
+    performer.call("{bar} CUE {bar} solo=a*9999;lead=~;{everyone}", "{bar} WAIT {bar}")
+    performer.call("move CREDIT lead 1", "move OK {bar + 1}")
+    guest.call("1 CUE {bar} {everyone}", "1 WAIT {bar}")
+    guest.call("2 CANCEL {crowd.names[0]} {bar}", "2 OK")
+    _ = guest.read_to("1 MISSED {bar} {crowd.names.map(name => "{name}=cancelled").join(" ")}")
   }
 }
 
@@ -119,4 +133,31 @@ pub fn fill_server(port: net.Port, edit filler: Client) -> List<LoudPlayer> {
   for edit other in others { other.stall() }
   for edit other in others { _ = other.client.connection.read_line(max_line_size) }
   others
+}
+
+// Sends a rest to each of these voices, which all stand at `bar`, and reads only the WAITs.
+pub fn send_rests(edit performer: Client, voices: [Text], bar: Int) {
+  for some_voices in voices.chunks(256) {
+    for voice in some_voices { performer.send("{long_tag} SET {voice} = ~") }
+    for _ in some_voices { performer.expect_line("{long_tag} WAIT {bar}") }
+  }
+}
+
+// Each player silences these voices, which stand at bar 0 and at the late bar, and then stalls.
+// The next replaces its rests, and `last` replaces the last one's, so each is owed all its answers.
+pub fn stall_with_rests_owed(
+  edit players: [LoudPlayer],
+  edit last: Client,
+  early: [Text],
+  late: [Text],
+) {
+  for edit player in players {
+    send_rests(edit player.client, early, 0)
+    send_rests(edit player.client, late, late_bar)
+    player.stall()
+    _ = tasks.sleep(250ms)  // Its socket fills, and from then on its answers have to wait.
+  }
+
+  send_rests(edit last, early, 0)
+  send_rests(edit last, late, late_bar)
 }

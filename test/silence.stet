@@ -4,7 +4,7 @@ import tasks
 import ./harness { Client, max_line_size, with_server }
 import ./load {
   Crowd, LoudPlayer, expect_connected, fill_memory, join_loudly, late_bar, long_tag,
-  open_late_voice, queue_wide_calls,
+  open_late_voice, queue_wide_calls, send_rests, stall_with_rests_owed,
 }
 
 const no_room = "ERR limit the server has no room for more patterns"
@@ -108,14 +108,6 @@ fn check_rests_at_once(port: net.Port) {
   }
 }
 
-// Sends a rest to each of these voices, which all stand at `bar`, and reads only the WAITs.
-fn send_rests(edit performer: Client, voices: [Text], bar: Int) {
-  for some_voices in voices.chunks(256) {
-    for voice in some_voices { performer.send("{long_tag} SET {voice} = ~") }
-    for _ in some_voices { performer.expect_line("{long_tag} WAIT {bar}") }
-  }
-}
-
 // Every client in turn silences every voice, and then can't be answered, since it's in the middle
 // of an overlong line. Each is owed as many answers as rests can leave it, and later gets them all.
 fn check_most_answers_owed(port: net.Port, connections: Int) {
@@ -160,15 +152,7 @@ fn check_rests_of_stalled_players(port: net.Port) {
   for edit other in others { spares.append(other.open_spare_voices(late_bar)) }
 
   var player = others.remove(0)
-  for edit other in others {
-    send_rests(edit other.client, crowd.names, 0)
-    send_rests(edit other.client, spares, late_bar)
-    other.stall()
-    _ = tasks.sleep(250ms)  // Its socket fills, and from then on its answers have to wait.
-  }
-
-  send_rests(edit soloist, crowd.names, 0)
-  send_rests(edit soloist, spares, late_bar)
+  stall_with_rests_owed(edit others, edit soloist, crowd.names, spares)
   soloist.call("2 SET solo = ~", "2 WAIT 0")
   replaced = crowd.names.map(name => "{name}=replaced").join(" ")
   for bar in 0..16 {
