@@ -27,8 +27,9 @@ pub type Voice {
   pub readonly playing: Frozen<Pattern>,
 
   // In the order of their bars. There can be several SETs, since one that also names a voice that's
-  // further ahead waits for a later bar.
-  pub readonly waiting: List<Edit> = [],
+  // further ahead waits for a later bar. It's frozen so that a change doesn't copy it along with
+  // the voice, which would leave a busy server no room to cancel a call for a great many voices.
+  pub readonly waiting: Frozen<List<Edit>> = Frozen.of([]),
 
   pub readonly history: ProofOnly<History>,
 }
@@ -256,8 +257,9 @@ pub fn Voice.schedule(edit self, take change: Edit) -> List<CallId> {
   if not @has_room_for(change.kind, change.bar) { fail Refusal.too_many_edits }
 
   replaced = @waiting.filter(earlier => earlier.gives_way_to(change.bar))
-  @waiting.retain(earlier => not earlier.gives_way_to(change.bar))
-  @waiting.insert(@edits_before(change.bar), change)
+  var kept = @waiting.filter(earlier => not earlier.gives_way_to(change.bar))
+  kept.insert(@edits_before(change.bar), change)
+  @waiting = Frozen.of(kept)
   replaced.map(earlier => earlier.call)
 }
 
@@ -266,12 +268,14 @@ pub fn Voice.call_waiting_at(self, bar: Bar) -> CallId? {
   @waiting.first_where(change => change.bar == bar)?.call
 }
 
-pub fn Voice.withdraw(edit self, call: CallId) { @waiting.retain(change => change.call != call) }
+pub fn Voice.withdraw(edit self, call: CallId) {
+  @waiting = Frozen.of(@waiting.filter(change => change.call != call))
+}
 
 // Withdraws the first `most` edits, or all of them if there are fewer, and returns their calls.
 pub fn Voice.withdraw_first(edit self, most: Size) -> List<CallId> {
   calls = @waiting.first_items(most).map(change => change.call)
-  @waiting.remove_range(0, calls.size)
+  @waiting = Frozen.of(copy @waiting[calls.size..])
   calls
 }
 
@@ -332,7 +336,8 @@ pub fn Voice.advance(edit self) -> Stretch? {
   from = @sent
   var started: CallId? = none
   if @waiting.first()?.bar == from.floor() {
-    due = @waiting.remove(0)
+    due = @waiting[0]
+    @waiting = Frozen.of(copy @waiting[1..])
     @playing = due.pattern
     started = due.call
   }
