@@ -32,6 +32,9 @@ pub type Ensemble {
   streams: Table<Name, Stream> = Table(),
   calls: Calls = Calls(),
   last_client: ClientId = 0,
+
+  // New voices and rests share this, since neither is refused when the patterns' memory is full.
+  silence: Frozen<Pattern> = Frozen.of(pattern.silence()),
 }
   // **Players.** A voice never passes to another player while it's open.
   claim every method {
@@ -216,7 +219,7 @@ pub fn Ensemble.open(edit self, player: ClientId, name: Name, first_bar: Bar?) -
   latest = default_bar + max_bars_ahead
   if bar > latest and not others.is_empty() { fail Refusal.too_far_ahead(latest) }
 
-  @streams.put(name, Stream { player, voice: Voice(bar) })
+  @streams.put(name, Stream { player, voice: Voice(bar, @silence) })
   bar
 }
 
@@ -459,8 +462,9 @@ pub fn Ensemble.set(
       }
     }
 
-    replaced = @streams.at_to_edit(part.voice).voice
-      .schedule(Edit { call, kind: timing.kind(), bar, pattern: part.pattern })
+    stored = if part.pattern == @silence { @silence } else { part.pattern }
+    change = Edit { call, kind: timing.kind(), bar, pattern: stored }
+    replaced = @streams.at_to_edit(part.voice).voice.schedule(change)
     @calls.settle_all(edit tx, replaced, part.voice, :replaced)
   }
 

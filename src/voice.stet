@@ -146,14 +146,14 @@ pub spec fn Voice.is_new(self, first_bar: Bar) -> Bool {
     and @history.first_bar == first_bar
 }
 
-pub fn Voice.new(first_bar: Bar) -> Voice {
+pub fn Voice.new(first_bar: Bar, silence: Frozen<Pattern> = Frozen.of(pattern.silence())) -> Voice {
   claim result.is_new(first_bar)
 
   start = fraction.bars(first_bar)
   Voice {
     sent: start,
     granted: start,
-    playing: Frozen.of(pattern.silence()),
+    playing: silence,
     history: proof_only(History { first_bar, patterns: [], notes: [] }),
   }
 }
