@@ -3,6 +3,8 @@ import net
 import tasks
 import ./harness { Client, max_line_size }
 
+pub const no_room = "ERR limit the server has no room for more patterns"
+
 // Opens voices and gives them long patterns, until the server refuses one.
 pub fn fill_memory(edit client: Client) {
   pattern = "a ".repeat(4000)
@@ -12,6 +14,26 @@ pub fn fill_memory(edit client: Client) {
   }
 
   panic("the server's memory never filled")
+}
+
+// Opens voices and gives them ever shorter patterns, until not even one step fits. Returns their
+// names. Each has begun bar 0, so its pattern is playing or it's silent.
+pub fn fill_to_the_brim(edit player: Client) -> List<Text> {
+  var names = List<Text>()
+  for steps in [4000, 400, 40, 4, 1] {
+    loop {
+      name = "full{names.size}"
+      names.push(name)
+      player.call("1 OPEN {name} 0", "1 OK 0")
+      has_room = player.try_set(name, "a ".repeat(steps), 0)
+      player.send("3 CREDIT {name} 1/2")
+      if has_room { _ = player.read_to("2 OK 0") }
+      _ = player.read_to("3 OK 1/2")
+      if not has_room { break }
+    }
+  }
+
+  names
 }
 
 // Six players of 256 voices each, whose names are short enough for one SET to have them all.

@@ -3,30 +3,8 @@ import net
 import tasks
 import ./harness { Client, max_line_size, with_server }
 import ./load {
-  Crowd, LoudPlayer, expect_connected, fill_memory, join_loudly, late_bar, long_tag,
-  open_late_voice, queue_wide_calls, send_rests, stall_with_rests_owed,
-}
-
-const no_room = "ERR limit the server has no room for more patterns"
-
-// Opens voices and gives them ever shorter patterns, until not even one step fits. Returns their
-// names. Each has begun bar 0, so its pattern is playing or it's silent.
-fn fill_to_the_brim(edit player: Client) -> List<Text> {
-  var names = List<Text>()
-  for steps in [4000, 400, 40, 4, 1] {
-    loop {
-      name = "full{names.size}"
-      names.push(name)
-      player.call("1 OPEN {name} 0", "1 OK 0")
-      has_room = player.try_set(name, "a ".repeat(steps), 0)
-      player.send("3 CREDIT {name} 1/2")
-      if has_room { _ = player.read_to("2 OK 0") }
-      _ = player.read_to("3 OK 1/2")
-      if not has_room { break }
-    }
-  }
-
-  names
+  Crowd, LoudPlayer, expect_connected, fill_memory, fill_to_the_brim, join_loudly, late_bar,
+  long_tag, no_room, open_late_voice, queue_wide_calls, send_rests, stall_with_rests_owed,
 }
 
 // The drums play `bd sn` and stand at 1/2, and a silent bass is at bar 0. `others` fill the memory.
