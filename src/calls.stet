@@ -168,6 +168,11 @@ pub fn Calls.settle_all(edit self, edit tx: Tx, ids: [CallId], voice: Name, outc
 
 // Returns the voices in which an unfinished call's edit has this outcome.
 pub fn Calls.voices_with(self, id: CallId, outcome: Outcome) -> List<Name> {
+  claim every voice: Name { result.has(voice) == (@outcome(id, voice) == outcome) }
+  claim every j in 0..result.size {
+    every i in 0..j { result[i] != result[j] }
+  }
+
   @unfinished.at(id).outcomes.filter_map((voice, its) => if its == outcome { voice } else { none })
 }
 

@@ -82,6 +82,37 @@ pub type Ensemble {
     }
   }
 
+  // Nothing else takes an edit away, and each of these says which ones it does.
+  claim every method except [set, cancel, advance, close, leave, remove] {
+    every name: Name {
+      every id: CallId { @edit_for(id, name) == (old self).edit_for(id, name) }
+    }
+  }
+
+  // **As shown.** Only editing or closing a voice changes what it's to play from where it stands.
+  claim every method except [set, cancel, close, leave, remove] {
+    every name: Name {
+      if (old @streams).get(name) is some(was) {
+        @streams.get(name) is some(now) and every bar: Int {
+          if bar >= was.voice.sent.floor() {
+            now.voice.pattern_for(bar) == was.voice.pattern_for(bar)
+          }
+        }
+      }
+    }
+  }
+
+  // **Never heard.** If a call was cancelled in any voice, none has played it or holds its edit.
+  claim every id: CallId {
+    every name: Name {
+      every other: Name {
+        if @calls.outcome(id, name) == :cancelled {
+          @calls.outcome(id, other) != :playing and @calls.outcome(id, other) != :waiting
+        }
+      }
+    }
+  }
+
   // No id is given to two clients.
   claim every method { @last_client >= old @last_client }
 
@@ -327,6 +358,20 @@ pub fn Ensemble.advance(edit self, edit tx: Tx, player: ClientId, name: Name) ->
     }
   }
 
+  // **On cue.** An edit goes on waiting until its bar is sent. That begins with the edit's pattern,
+  // and the edit then counts as playing.
+  claim every id: CallId {
+    if (old self).edit_for(id, name) is some(change) {
+      if succeeds and result is some(stretch) and stretch.to.ceiling() > change.bar {
+        stretch.from == fraction.bars(change.bar)
+          and stretch.pattern == change.pattern
+          and @calls.outcome(id, name) == :playing
+      } else {
+        @edit_for(id, name) == change
+      }
+    }
+  }
+
   @check_player(player, name)
   stretch = try @streams.at_to_edit(name).voice.advance()
   if stretch.started is some(call) { @calls.settle(edit tx, call, name, :playing) }
@@ -334,6 +379,11 @@ pub fn Ensemble.advance(edit self, edit tx: Tx, player: ClientId, name: Name) ->
 }
 
 pub fn Ensemble.show(self, name: Name) -> Plan {
+  claim succeeds == @streams.has(name)
+  claim if succeeds {
+    @streams.get(name) is some(stream) and result.describes(stream.voice)
+  }
+
   stream = @streams.get(name) else fail Refusal.not_open(name)
   stream.voice.plan()
 }
@@ -422,7 +472,17 @@ pub fn Ensemble.set(
 
   claim if succeeds {
     every part in parts {
-      @edit_for(@calls.last_id, part.voice)?.pattern == part.pattern
+      @edit_for(@calls.last_id, part.voice)
+        == Edit { call: @calls.last_id, kind: timing.kind(), bar: result, pattern: part.pattern }
+    }
+  }
+
+  // **Cues stand.** A cue is only lost to an edit for its own bar.
+  claim every name: Name {
+    every id: CallId {
+      if succeeds and (old self).edit_for(id, name) is some(cue) and cue.kind is :cue {
+        cue.bar == result or @edit_for(id, name) == cue
+      }
     }
   }
 
@@ -434,7 +494,18 @@ pub fn Ensemble.set(
   spec begun = @calls
   for at, part in parts {
     invariant @calls.last_id == call and @calls.continues(begun)
-    invariant every done in parts[..at] { @edit_for(call, done.voice)?.pattern == done.pattern }
+    invariant every done in parts[..at] {
+      @edit_for(call, done.voice) == Edit { call, kind: timing.kind(), bar, pattern: done.pattern }
+    }
+
+    invariant every name: Name {
+      every id: CallId {
+        if (old self).edit_for(id, name) is some(cue) and cue.kind is :cue {
+          cue.bar == bar or @edit_for(id, name) == cue
+        }
+      }
+    }
+
     invariant every name: Name {
       every id: CallId {
         if names[..at].has(name) {
@@ -495,6 +566,10 @@ spec fn Ensemble.earliest_bar(self, names: [Name]) -> Int {
 pub fn Ensemble.check_switch(self, names: [Name], timing: Timing) -> Bar {
   claim succeeds == @can_switch(names, timing)
   claim if succeeds { timing.picks(@earliest_bar(names), result) }
+  claim if timing is :earliest and names is [only] and @streams.get(only) is some(stream) {
+    succeeds and result == stream.voice.next_bar()
+  }
+
   claim if succeeds and timing is :earliest and names.size > 0 {
     any name in names { @streams.get(name)?.voice.next_bar() == result }
   }
@@ -526,11 +601,73 @@ pub fn Ensemble.check_switch(self, names: [Name], timing: Timing) -> Bar {
 
 // Withdraws the whole call whose edit waits for this voice at this bar.
 pub fn Ensemble.cancel(edit self, edit tx: Tx, name: Name, bar: Bar) {
+  // It works if a call waits there that no voice has played, and otherwise changes nothing.
+  claim every id: CallId {
+    if (old self).edit_for(id, name)?.bar == bar {
+      succeeds == every voice: Name { (old @calls).outcome(id, voice) != :playing }
+    }
+  }
+
+  claim if succeeds {
+    any id: CallId { (old self).edit_for(id, name)?.bar == bar }
+  } else {
+    identical(self, old self)
+  }
+
+  // That call's waiting edits are all gone and cancelled. Every other edit and outcome is as it
+  // was.
+  claim every voice: Name {
+    every id: CallId {
+      if succeeds
+          and (old self).edit_for(id, name)?.bar == bar
+          and (old self).edit_for(id, voice) is not none {
+        @edit_for(id, voice) is none and @calls.outcome(id, voice) == :cancelled
+      } else {
+        @edit_for(id, voice) == (old self).edit_for(id, voice)
+          and @calls.outcome(id, voice) == (old @calls).outcome(id, voice)
+      }
+    }
+  }
+
+  // A voice that wasn't waiting for that call isn't touched.
+  claim every voice: Name {
+    every id: CallId {
+      if (old self).edit_for(id, name)?.bar == bar and (old self).edit_for(id, voice) is none {
+        identical(@streams.get(voice), (old @streams).get(voice))
+      }
+    }
+  }
+
   stream = @streams.get(name) else fail Refusal.not_open(name)
   call = stream.voice.call_waiting_at(bar) else fail Refusal.not_waiting(name, bar)
   if not @calls.voices_with(call, :playing).is_empty() { fail Refusal.already_played }
 
-  for waiting in @calls.voices_with(call, :waiting) {
+  names = @calls.voices_with(call, :waiting)
+  for at, waiting in names {
+    invariant @calls.continues(old @calls)
+    invariant every voice: Name {
+      every id: CallId {
+        if id == call and names[..at].has(voice) {
+          @edit_for(id, voice) is none and @calls.outcome(id, voice) == :cancelled
+        } else {
+          @edit_for(id, voice) == (old self).edit_for(id, voice)
+            and @calls.outcome(id, voice) == (old @calls).outcome(id, voice)
+        }
+      }
+    }
+
+    invariant every voice: Name {
+      if names[..at].has(voice) {
+        (old @streams).get(voice) is some(was)
+          and @streams.get(voice) is some(now)
+          and now.player == was.player
+          and now.voice.sent == was.voice.sent
+          and now.voice.granted == was.voice.granted
+      } else {
+        identical(@streams.get(voice), (old @streams).get(voice))
+      }
+    }
+
     @streams.at_to_edit(waiting).voice.withdraw(call)
     @calls.settle(edit tx, call, waiting, :cancelled)
   }

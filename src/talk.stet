@@ -144,12 +144,21 @@ fn answer(edit connection: listener.Connection, client: ClientId, line: Str) {
 }
 
 fn run(edit connection: listener.Connection, client: ClientId, tag: Name, command: Command) {
-  // OPEN and CLOSE act on the voice that was asked for.
+  // OPEN, CLOSE, SHOW and CANCEL act on the voice that was asked for.
   claim before Ensemble.open(_, _, name, bar) {
     command is :open(voice, first_bar) and name == voice and bar == first_bar
   }
 
   claim before Ensemble.close(_, _, _, name) { command is :close(voice) and name == voice }
+  claim before Ensemble.show(_, name) { command is :show(voice) and name == voice }
+  claim before Ensemble.cancel(_, _, name, bar) {
+    command is :cancel(voice, asked) and name == voice and bar == asked
+  }
+
+  // A SHOW is one look at the ensemble, and changes nothing.
+  claim if command is :show(_) {
+    shared_state.read.calls.size <= 1 and shared_state.change never called
+  }
 
   // A call only succeeds if it was carried out, and it's only refused by the ensemble's rules or
   // for lack of memory.
@@ -165,7 +174,9 @@ fn run(edit connection: listener.Connection, client: ClientId, tag: Name, comman
   }
 
   claim if fails Refusal(refusal) and refusal is not :replaces_too_much {
-    shared_state.change failed _ or has_memory_for_patterns returned false
+    shared_state.change failed _
+      or shared_state.read failed _
+      or has_memory_for_patterns returned false
   }
 
   // A lone rest reaches the ensemble however full the patterns' memory is, and no other edit does.

@@ -50,6 +50,7 @@ pub type Voice {
   claim @history.notes == starting_before(score(@history.first_bar, @history.patterns), @sent)
   claim @history.first_bar + @history.patterns.size == @sent.ceiling()
   claim if @sent.floor() < @sent.ceiling() { @history.patterns.last() == @playing }
+  claim if @history.patterns.last() is some(last) { last == @playing }
 
   // Nothing changes a note that has been sent, or the pattern of a bar that has begun.
   claim every method { @history.continues((old self).history) }
@@ -170,7 +171,26 @@ pub data Plan { playing: Frozen<Text>, queued: List<Queued>, sent: Fraction }
 
 pub data Queued { bar: Bar, kind: Kind, source: Frozen<Text> }
 
+// The pattern that someone who reads the plan expects to hear in this bar.
+pub spec fn Plan.source_for(self, bar: Int) -> Frozen<Text> {
+  @queued.last_where(queued => queued.bar <= bar)?.source else @playing
+}
+
+// **Showing.** The plan has the last bar that was begun, every waiting edit and no others, and each
+// bar is to be sent with the pattern that it says.
+pub spec fn Plan.describes(self, voice: Voice) -> Bool {
+  @sent == voice.sent
+    and (voice.history.patterns.last() else voice.playing).source == @playing
+    and @queued.size == voice.waiting.size
+    and (every at, change in voice.waiting {
+      @queued[at] == Queued { bar: change.bar, kind: change.kind, source: change.pattern.source }
+    })
+    and every bar: Int { @source_for(bar) == voice.pattern_for(bar).source }
+}
+
 pub fn Voice.plan(self) -> Plan {
+  claim result.describes(self)
+
   queued = @waiting.map(change => Queued {
     bar: change.bar,
     kind: change.kind,
@@ -203,10 +223,6 @@ pub fn Voice.has_room_for(self, kind: Kind, bar: Bar) -> Bool {
   }
 
   @waiting.count(change => change.kind == kind and not change.gives_way_to(bar)) < max_edits_of_kind
-}
-
-fn Voice.edits_before(self, bar: Bar) -> Int {
-  @waiting.partition_point(change => change.bar < bar)
 }
 
 // Adds an edit, and returns the calls whose edits it replaces. Those are whatever was waiting for
@@ -257,23 +273,59 @@ pub fn Voice.schedule(edit self, take change: Edit) -> List<CallId> {
   if not @has_room_for(change.kind, change.bar) { fail Refusal.too_many_edits }
 
   replaced = @waiting.filter(earlier => earlier.gives_way_to(change.bar))
-  var kept = @waiting.filter(earlier => not earlier.gives_way_to(change.bar))
-  kept.insert(@edits_before(change.bar), change)
-  @waiting = Frozen.of(kept)
+  var edits = @waiting.filter(earlier => not earlier.gives_way_to(change.bar))
+  spec kept = edits
+  prove is_in_bar_order(kept)
+  at = edits.partition_point(earlier => earlier.bar < change.bar)
+  prove every i in 0..kept.size {
+    if i < at { kept[i].bar < change.bar } else { kept[i].bar > change.bar }
+  }
+
+  edits.insert(at, change)
+  prove is_in_bar_order(edits)
+  prove every each in kept { edits.has(each) }
+  @waiting = Frozen.of(edits)
+  prove every bar: Int {
+    @pattern_for(bar)
+      == if bar >= (old change).bar {
+        (old self).last_cue_in((old change).bar, bar)?.pattern else (old change).pattern
+      } else {
+        (old self).pattern_for(bar)
+      }
+  } by {
+    new_edit_holds_until_cue(old @waiting, @waiting, old change, bar)
+  }
+
   replaced.map(earlier => earlier.call)
 }
 
 // Returns the call whose edit waits for this bar, if any.
 pub fn Voice.call_waiting_at(self, bar: Bar) -> CallId? {
+  claim every call: CallId { (result == call) == (@edit_for(call)?.bar == bar) }
+
   @waiting.first_where(change => change.bar == bar)?.call
 }
 
 pub fn Voice.withdraw(edit self, call: CallId) {
+  claim @sent == old @sent and @granted == old @granted and @playing == old @playing
+  claim every other: CallId {
+    @edit_for(other) == if other == call { none } else { (old self).edit_for(other) }
+  }
+
   @waiting = Frozen.of(@waiting.filter(change => change.call != call))
 }
 
 // Withdraws the first `most` edits, or all of them if there are fewer, and returns their calls.
 pub fn Voice.withdraw_first(edit self, most: Size) -> List<CallId> {
+  claim @waiting.size == max((old @waiting).size - most, 0)
+  claim every j in 0..result.size {
+    (old self).edit_for(result[j]) is not none and every i in 0..j { result[i] != result[j] }
+  }
+
+  claim every call: CallId {
+    @edit_for(call) == if result.has(call) { none } else { (old self).edit_for(call) }
+  }
+
   calls = @waiting.first_items(most).map(change => change.call)
   @waiting = Frozen.of(copy @waiting[calls.size..])
   calls

@@ -1,4 +1,4 @@
-// Why a voice's stretches add up to its score.
+// Why a voice's stretches add up to its score, and which bars a new edit has.
 part of voice
 
 spec fn History.after(self, stretch: Stretch) -> History {
@@ -65,4 +65,26 @@ proof fn one_more_piece(notes: [Note], from: Fraction, to: Fraction) {
   spec zero = fraction.bars(0)
   pattern.pieces_join(notes, zero, from, to)
   filter_same(notes, note => note.starts_within(zero, from), note => note.start.is_before(from))
+}
+
+spec fn is_in_bar_order(edits: [Edit]) -> Bool {
+  every j in 0..edits.size {
+    every i in 0..j { edits[i].bar < edits[j].bar }
+  }
+}
+
+proof fn new_edit_holds_until_cue(was: [Edit], now: [Edit], new: Edit, bar: Int) {
+  require is_in_bar_order(was), is_in_bar_order(now), now.has(new)
+  require every each in now {
+    each == new or (was.has(each) and not each.gives_way_to(new.bar))
+  }
+
+  require every each in was { each.gives_way_to(new.bar) or now.has(each) }
+
+  claim now.last_where(each => each.bar <= bar)
+    == if bar >= new.bar {
+      was.last_where(each => each.kind is :cue and new.bar < each.bar <= bar) else new
+    } else {
+      was.last_where(each => each.bar <= bar)
+    }
 }
