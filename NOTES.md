@@ -2,6 +2,7 @@
 
 ## Open questions about the spec
 - On a full server, should a CUE for a voice that isn't open get `ERR not-open` or `ERR limit`? The ticket puts mistakes in voices ahead of `limit`, so it gets `not-open`. A SET still gets `limit` there.
+- Does rule 9 have to hold on a server of under 40M in every case? There, a rest can get `ERR limit` if it replaces 16 calls that each name some 1,600 voices, while the memory is full and every other connection is stalled and owed thousands of answers. Mending that would take a smaller share for patterns, or fewer connections.
 
 ## Rules that must always hold
 1. Note times are exact, and I get the same notes however I divide my credit: none is lost, doubled or moved.
@@ -25,6 +26,7 @@
 - An OPEN that's too far ahead and also has another fault, such as one voice too many, is refused for the other fault.
 - A CUE is refused for the first of these that applies: its `when`, a pattern, a voice, its bar, a voice's 16 cues, a full memory.
 - A CANCEL that finds nothing waiting gets `ERR not-waiting`, even if that's because the voice has just played the edit.
+- SHOW keeps whatever white space was typed inside a pattern, including tabs, form feeds and carriage returns. Only a line feed ends a line.
 - Only a bare `~` gets past a full memory. Other ways to write silence, such as `[~]` or `~*1`, are refused like any pattern.
 - Rests count toward the patterns' share of memory, though they're never refused for it. Thousands that wait at once leave about 1 MB of it in use, so silencing a large pattern along with them may not make room for another.
 - Nothing is saved across a restart.

@@ -24,8 +24,8 @@ const no_tag = "*"
 // fills, and the answers to its rests, of which it can be owed one for each voice.
 const memory_per_connection = 512 << 10
 
-// What one connection may need besides, until it next waits. The most is for silencing a
-// voice, which copies each of the calls that it settles twice.
+// What one connection may need besides, until it next waits. The most is for silencing a voice,
+// which copies each of the calls that it replaces twice.
 const working_memory = 4 << 20
 
 // The listener would give its half of the memory to as many connections as fit. This leaves some of
