@@ -1,8 +1,8 @@
 # Notes
 
 ## Open questions about the spec
-- On a full server, should a CUE for a voice that isn't open get `ERR not-open` or `ERR limit`? The ticket puts mistakes in voices ahead of `limit`, so it gets `not-open`. A SET still gets `limit` there.
-- Does rule 9 have to hold on a server of under 40M in every case? There, a rest can get `ERR limit` if it replaces 16 calls that each name some 1,600 voices, while the memory is full and every other connection is stalled and owed thousands of answers. Mending that would take a smaller share for patterns, or fewer connections.
+- What should CLEAR do with a call that also names other voices? The ticket doesn't say, and dropping only this voice's edit would let a cancelled call be heard in the others, against rule 12. So CLEAR does what a CANCEL of each edit would: it withdraws the whole call, in every voice.
+- And if another voice has already played that call? The ticket has CLEAR drop every edit, but rule 12 forbids cancelling this one. So that CLEAR gets `ERR late` and drops nothing. To have it work there too, rule 12 would have to give way, or the dropped edit would have to say something other than `cancelled`.
 
 ## Rules that must always hold
 1. Note times are exact, and I get the same notes however I divide my credit: none is lost, doubled or moved.
@@ -13,18 +13,19 @@
 6. My edit's call finishes once, and says that it worked only when the change has taken effect.
 7. Only the player that opened a voice can move it on or close it, and a slow player holds up nobody else's stream.
 8. While a voice is open, no OPEN moves the default bar on by more than 64. That's the first bar that no open voice has begun.
-9. However full the patterns' memory is, I can silence any open voice from its next bar, until its next cue.
+9. However full the patterns' memory is, I can silence any open voice from its next bar, until its next cue. The one exception is on a server of under 40M, which may refuse a rest that replaces 16 very wide calls while every other connection is stalled.
 10. Silencing voices on a full server, however many and however often, disconnects nobody and changes no other voice's notes.
-11. My cue starts at exactly the bar that I was told. Only a newer edit for that bar, a CANCEL or the voice's closing takes it away.
+11. My cue starts at exactly the bar that I was told. Only a newer edit for that bar, a CANCEL, a CLEAR of one of its voices or the voice's closing takes it away.
 12. A call that was cancelled is never heard in any voice.
 13. Unless somebody edits or closes it, a voice plays just what SHOW said, from the bars that it gave.
+14. Once CLEAR has answered `OK`, the voice keeps the pattern that it's playing until somebody edits it again.
 
 ## Other rules that a user would notice
 - A number that's too large or too fine to be a time at all, such as `1000000001` or `1/1000000001`, gets `ERR syntax` and not `ERR limit`.
 - A client that closes its sending side has disconnected. It gets the replies to what it sent, but not the answer to a SET or a CUE that's still waiting.
 - Replies may be held back, up to 64 KB, while the same connection's later calls are run. A finished edit's answer also waits while the rest of its caller's overlong line is skipped.
 - An OPEN that's too far ahead and also has another fault, such as one voice too many, is refused for the other fault.
-- A CUE is refused for the first of these that applies: its `when`, a pattern, a voice, its bar, a voice's 16 cues, a full memory.
+- A CUE is refused for the first of these that applies: its `when`, a pattern, a voice, its bar, a voice's 16 cues, a full memory. So on a full server, a CUE for a voice that isn't open gets `ERR not-open`, where a SET gets `ERR limit`.
 - A CANCEL that finds nothing waiting gets `ERR not-waiting`, even if that's because the voice has just played the edit.
 - SHOW keeps whatever white space was typed inside a pattern, including tabs, form feeds and carriage returns. Only a line feed ends a line.
 - Only a bare `~` gets past a full memory. Other ways to write silence, such as `[~]` or `~*1`, are refused like any pattern.
