@@ -673,6 +673,24 @@ pub fn Ensemble.cancel(edit self, edit tx: Tx, name: Name, bar: Bar) {
   }
 }
 
+// Cancels the first call that waits for this voice, and returns false if there's none. Call it
+// until then, without waiting in between, so that nobody sees it half done. A busy server may have
+// no room to cancel several wide calls in one change.
+pub fn Ensemble.clear_next(edit self, edit tx: Tx, name: Name) -> Bool {
+  stream = @streams.get(name) else fail Refusal.not_open(name)
+
+  // A call that has been heard can't be cancelled. That has to be found before any other is.
+  for change in stream.voice.waiting {
+    if not @calls.voices_with(change.call, :playing).is_empty() {
+      fail Refusal.too_late_to_clear(change.bar)
+    }
+  }
+
+  bar = stream.voice.waiting.first()?.bar else return false
+  @cancel(edit tx, name, bar)
+  true
+}
+
 pub fn Ensemble.has_finished_call(self, client: ClientId) -> Bool { @calls.has_finished(client) }
 
 pub fn Ensemble.take_finished_call(edit self, client: ClientId) -> Call? {

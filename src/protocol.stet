@@ -19,6 +19,7 @@ pub type Command =
   | close(voice: Name)
   | show(voice: Name)
   | cancel(voice: Name, bar: Bar)
+  | clear(voice: Name)
   | set(parts: List<Part>, is_lone_rest: Bool)  // A lone rest is just `voice = ~`.
   | cue(timing: Timing, parts: List<Part>)
 
@@ -46,6 +47,7 @@ pub fn parse_command(line: Str) -> Command fails Refusal {
     "CLOSE" => parse_close(arguments) else fail Refusal.usage("CLOSE voice")
     "SHOW" => parse_show(arguments) else fail Refusal.usage("SHOW voice")
     "CANCEL" => parse_cancel(arguments) else fail Refusal.usage("CANCEL voice bar")
+    "CLEAR" => parse_clear(arguments) else fail Refusal.usage("CLEAR voice")
     "SET" => parse_set(without_first_word(without_first_word(line)))
     "CUE" => parse_cue(without_first_word(without_first_word(line)))
     else => fail Refusal.unknown_command
@@ -78,6 +80,11 @@ fn parse_show(arguments: [Str]) -> Command? {
 fn parse_cancel(arguments: [Str]) -> Command? {
   [voice, bar] = arguments else return none
   :cancel(try Name.of(voice), try parse_bar(bar))
+}
+
+fn parse_clear(arguments: [Str]) -> Command? {
+  [voice] = arguments else return none
+  :clear(try Name.of(voice))
 }
 
 fn without_first_word(text: Str) -> Str {

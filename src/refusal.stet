@@ -19,6 +19,7 @@ pub type Refusal =
   | phrase_out_of_range
   | not_waiting(voice: Name, bar: Bar)
   | already_played
+  | too_late_to_clear(bar: Bar)
   | too_many_edits
   | replaces_too_much
   | too_much_credit
@@ -43,6 +44,7 @@ pub fn Refusal.describe(self) -> Text {
     :phrase_out_of_range => "limit the next phrase would begin after the last bar"
     :not_waiting(voice, bar) => "not-waiting {voice} has no edit waiting for bar {bar}"
     :already_played => "late one of that call's voices has already played it"
+    :too_late_to_clear(bar) => "late another voice has already played the call for bar {bar}"
     :too_many_edits => "limit too many edits are waiting for one voice"
     :replaces_too_much => "limit that would replace too many edits at once"
     :too_much_credit => "limit that's too much credit for one call"

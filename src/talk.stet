@@ -169,6 +169,7 @@ fn run(edit connection: listener.Connection, client: ClientId, tag: Name, comman
       :close(_) => Ensemble.close returned true
       :show(_) => Ensemble.show returned _
       :cancel(_, _) => Ensemble.cancel returned _
+      :clear(_) => last Ensemble.clear_next returned false
       :set(_, _) | :cue(_, _) => Ensemble.set returned _
     }
   }
@@ -230,6 +231,14 @@ fn run(edit connection: listener.Connection, client: ClientId, tag: Name, comman
     :cancel(voice, bar) => {
       shared_state.change(Stage, (stage, tx) => stage.cancel(edit tx, voice, bar))
       connection.send("{tag} OK\n")
+    }
+    :clear(voice) => {
+      var dropped = 0
+      while shared_state.change(Stage, (stage, tx) => stage.clear_next(edit tx, voice)) {
+        dropped += 1
+      }
+
+      connection.send("{tag} OK {dropped}\n")
     }
     :set(parts, is_lone_rest) => {
       if not is_lone_rest and not has_memory_for_patterns() { fail Refusal.out_of_memory }
