@@ -678,6 +678,48 @@ test "a cue that's cancelled as it's reached is heard in every voice or in none"
   })
 }
 
+test "nobody sees a CLEAR half done, and what it drops is never heard" with scenarios {
+  with_concert(() => {
+    expect send("ann", "1 SET drums = a\n2 CUE 7 drums = b; bass = b\n3 CUE 8 drums = c")
+      == ["1 WAIT 6", "2 WAIT 7", "3 WAIT 8"]
+    calls = [
+      ("player", "2 CREDIT bass 3"),
+      ("bo", "1 CLEAR drums"),
+      ("cy", "1 CLEAR drums"),
+      ("di", "1 SHOW drums"),
+    ]
+    replies = simulate(only: [], () => tasks.map(calls, ((client, lines)) => send(client, lines)))
+    heard = sounds_in(replies[0] + send("player", "3 CREDIT drums 7/2"))
+    clears = (replies[1] + replies[2]).sorted()
+    queued = replies[3].count(line => line.starts_with("1 QUEUED "))
+    if clears.has("1 OK 3") {
+      expect clears == ["1 OK 0", "1 OK 3"] and (queued == 0 or queued == 3)
+      expect heard == ["c2", "c2", "c2", "bd", "bd", "bd"]
+      expect receive("ann") == [
+        "1 MISSED 6 drums=cancelled",
+        "2 MISSED 7 drums=cancelled bass=cancelled",
+        "3 MISSED 8 drums=cancelled",
+      ]
+    } else {
+      expect clears == ["1 {too_late_to_clear} 7", "1 {too_late_to_clear} 7"] and queued == 3
+      expect heard == ["c2", "c2", "b", "a", "b", "c"]
+      expect receive("ann") == ["1 OK 6", "2 OK 7", "3 OK 8"]
+    }
+  })
+}
+
+test "a voice that's cleared as it plays keeps the pattern that it had reached" with scenarios {
+  with_concert(() => {
+    expect send("ann", "1 SET drums = a\n2 CUE 7 drums = b\n3 CUE 8 drums = c")
+      == ["1 WAIT 6", "2 WAIT 7", "3 WAIT 8"]
+    calls = [("player", "2 CREDIT drums 7/2"), ("bo", "1 CLEAR drums")]
+    replies = simulate(only: [], () => tasks.map(calls, ((client, lines)) => send(client, lines)))
+    dropped = replies[1][0].trim_prefix("1 OK ").to_int() else panic("the CLEAR was refused")
+    expect sounds_in(replies[0]).join(" ") == ["a b c", "a b b", "a a a", "bd bd bd"][dropped]
+    expect receive("ann").count(line => line.ends_with("drums=cancelled")) == dropped
+  })
+}
+
 test "a player that stops reading holds up nobody, and its unsent bars can be edited"
     with scenarios {
   with_server(() => {
@@ -738,6 +780,7 @@ fn perform(tag: Int, action: Action) -> (Client, List<Text>) {
     :close(client, voice) => (client, "CLOSE {voice.name}")
     :show(client, voice) => (client, "SHOW {voice.name}")
     :cancel(client, voice, bar) => (client, "CANCEL {voice.name} {bar}")
+    :clear(client, voice) => (client, "CLEAR {voice.name}")
     :disconnect(client) => {
       close(client.name)
       wait(1s)

@@ -49,6 +49,7 @@ pub type Action =
   | close(Client, Instrument)
   | show(Client, Instrument)
   | cancel(Client, Instrument, NearBar)
+  | clear(Client, Instrument)
   | disconnect(Client)
 
 data Stream { player: Client, sent: Int, edits: List<Edit> = [] }
@@ -92,6 +93,7 @@ pub fn Model.act(edit self, tag: Int, action: Action) {
     }
     :show(client, voice) => @show(tag, client, voice)
     :cancel(client, voice, bar) => @cancel(tag, client, voice, bar)
+    :clear(client, voice) => @clear(tag, client, voice)
     :disconnect(client) => {
       for edit call in @calls {
         if call.caller == client { call.caller = none }
@@ -213,6 +215,19 @@ fn Model.cancel(edit self, tag: Int, client: Client, voice: Instrument, bar: Int
 
   for open in @streams.keys() { @take_away(open, call.tag, "cancelled") }
   @tell(client, "{tag} OK")
+}
+
+fn Model.clear(edit self, tag: Int, client: Client, voice: Instrument) {
+  if not @streams.has(voice) { return @tell(client, "{tag} ERR not-open") }
+  calls = @calls.filter(each => each.outcomes.get(voice) == "waiting")
+  if calls.any(call => call.outcomes.values().has("playing")) {
+    return @tell(client, "{tag} ERR late")
+  }
+
+  @tell(client, "{tag} OK {@waiting(voice).size}")
+  for call in calls {
+    for open in @streams.keys() { @take_away(open, call.tag, "cancelled") }
+  }
 }
 
 fn Model.close(edit self, voice: Instrument) {
