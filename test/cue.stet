@@ -4,7 +4,8 @@ import tasks
 import ./harness { Client, max_line_size, with_server }
 import ./load {
   Crowd, LoudPlayer, expect_connected, fill_memory, fill_to_the_brim, join_loudly, late_bar,
-  no_room, open_late_voice, queue_wide_calls, queue_wide_cues, stall_with_rests_owed,
+  no_room, open_late_voice, queue_wide_calls, queue_wide_cues, shortest_names,
+  stall_with_rests_owed,
 }
 
 // A full server takes no more cues, but those that it has can be seen and cancelled.
@@ -106,15 +107,7 @@ fn check_cancelling_widest_cue(port: net.Port) {
   var performer = open_late_voice(port), players = List<LoudPlayer>(), spares = List<Text>()
   while join_loudly(port, players.size) is some(player) { players.push(player) }
 
-  letters = "abcdefghijklmnopqrstuvwxyzABCDEFGHIJKLMNOPQRSTUVWXYZ0123456789._-".char_list()
-  names = List.filled_by(1640, n => {
-    if n < letters.size {
-      "{letters[n]}"
-    } else {
-      "{letters[n / letters.size]}{letters[n % letters.size]}"
-    }
-  })
-
+  names = shortest_names(1640)
   for n, name in names {
     players[n % players.size].client.call("1 OPEN {name} 0", "1 OK 0")
   }

@@ -36,6 +36,18 @@ pub fn fill_to_the_brim(edit player: Client) -> List<Text> {
   names
 }
 
+// The shortest names that there are, so that one line has room for the most voices.
+pub fn shortest_names(count: Size) -> List<Text> {
+  letters = "abcdefghijklmnopqrstuvwxyzABCDEFGHIJKLMNOPQRSTUVWXYZ0123456789._-".char_list()
+  List.filled_by(count, n => {
+    if n < letters.size {
+      "{letters[n]}"
+    } else {
+      "{letters[n / letters.size]}{letters[n % letters.size]}"
+    }
+  })
+}
+
 // Six players of 256 voices each, whose names are short enough for one SET to have them all.
 pub type Crowd { players: List<Client>, pub names: List<Text> }
 

@@ -1,0 +1,100 @@
+// Checks CLEAR on the built server, at its largest and when the memory is full.
+import net
+import ./harness { Client, with_server }
+import ./load {
+  LoudPlayer, expect_connected, fill_memory, fill_to_the_brim, join_loudly, late_bar, long_tag,
+  open_late_voice, shortest_names, stall_with_rests_owed,
+}
+
+// A voice can be stopped for good, however full the server is.
+fn check_full_server(port: net.Port) {
+  var player = Client(port), performer = Client(port)
+  player.call("0 OPEN drums 0", "0 OK 0")
+  player.call("0 OPEN bass 0", "0 OK 0")
+  performer.call("0 SET drums = bd; bass = c2", "0 WAIT 0")
+  for (voice, time) in [("drums", "11/2"), ("bass", "5")] {
+    player.send("0 CREDIT {voice} {time}")
+    _ = player.read_to("0 OK {time}")
+  }
+
+  performer.expect_line("0 OK 0")
+  performer.call("1 CUE 8 drums = sn", "1 WAIT 8")
+  _ = fill_to_the_brim(edit player)
+
+  performer.expect_reply("2 CLEAR drums", ["2 OK 1", "1 MISSED 8 drums=cancelled"])
+  performer.call("3 SET drums = ~", "3 WAIT 6")
+  player.call("4 CREDIT drums 7/2", "4 OK 9")
+}
+
+// Loud players have every connection but the performer's, and share as many voices as one line can
+// name. Those stand at bar 0.
+type Band { performer: Client, players: List<LoudPlayer>, names: List<Text> }
+
+fn Band.new(port: net.Port) -> Band {
+  var performer = open_late_voice(port), players = List<LoudPlayer>()
+  while join_loudly(port, players.size) is some(player) { players.push(player) }
+
+  names = shortest_names(1640)
+  for n, name in names {
+    players[n % players.size].client.call("1 OPEN {name} 0", "1 OK 0")
+  }
+
+  Band { performer, players, names }
+}
+
+fn Band.each_is(self, what: Str, separator: Str) -> Text {
+  @names.map(name => "{name}={what}").join(separator)
+}
+
+// Fills the server, and stalls each player with answers owed for `silenced` and the spare voices.
+fn Band.fill_and_stall(edit self, silenced: [Text]) {
+  var spares = List<Text>()
+  fill_memory(edit @performer)
+  for edit player in @players { spares.append(player.open_spare_voices(late_bar)) }
+  stall_with_rests_owed(edit @players, edit @performer, silenced, spares)
+}
+
+// Each voice holds 16 SETs and 16 cues that name them all. One CLEAR withdraws all of those calls,
+// and nobody is disconnected.
+fn check_clearing_widest_calls(port: net.Port) {
+  var band = Band(port)
+  for bar in 0..32 {
+    verb = if bar < 16 { "SET" } else { "CUE {bar}" }
+    band.performer.call("1 OPEN lead {bar}", "1 OK {bar}")  // This gives each SET its own bar.
+    band.performer.call("{bar} {verb} lead=~;{band.each_is("~", ";")}", "{bar} WAIT {bar}")
+    band.performer.call("1 CLOSE lead", "1 OK")
+  }
+
+  band.fill_and_stall([])
+  band.performer.call("x CLEAR a", "x OK 32")
+  for bar in 0..32 {
+    band.performer.expect_line("{bar} MISSED {bar} lead=closed {band.each_is("cancelled", " ")}")
+  }
+
+  band.performer.expect_reply("y SHOW b", ["y PLAYING b ~", "y OK 0"])
+  expect_connected(edit band.performer, band.players)
+}
+
+// The same goes for a small server, where every player is owed an answer for every voice.
+fn check_clearing_with_most_owed(port: net.Port, cues: Int) {
+  var band = Band(port)
+  for bar in 1..=cues {
+    band.performer.call("{bar} CUE {bar} {band.each_is("~", ";")}", "{bar} WAIT {bar}")
+  }
+
+  // This leaves a rest of the performer's waiting in each voice, ahead of the cues.
+  band.fill_and_stall(copy band.names)
+  band.performer.expect_reply("x CLEAR a", ["x OK {cues + 1}", "{long_tag} MISSED 0 a=cancelled"])
+  for bar in 1..=cues {
+    band.performer.expect_line("{bar} MISSED {bar} {band.each_is("cancelled", " ")}")
+  }
+
+  expect_connected(edit band.performer, band.players)
+}
+
+fn main() {
+  with_server("64M", port => check_full_server(port))
+  with_server("48M", port => check_clearing_widest_calls(port))
+  with_server("20M", port => check_clearing_with_most_owed(port, cues: 10))
+  with_server("28M", port => check_clearing_with_most_owed(port, cues: 16))
+}
