@@ -83,14 +83,14 @@ pub type Ensemble {
   }
 
   // Nothing else takes an edit away, and each of these says which ones it does.
-  claim every method except [set, cancel, advance, close, leave, remove] {
+  claim every method except [set, cancel, clear_next, advance, close, leave, remove] {
     every name: Name {
       every id: CallId { @edit_for(id, name) == (old self).edit_for(id, name) }
     }
   }
 
   // **As shown.** Only editing or closing a voice changes what it's to play from where it stands.
-  claim every method except [set, cancel, close, leave, remove] {
+  claim every method except [set, cancel, clear_next, close, leave, remove] {
     every name: Name {
       if (old @streams).get(name) is some(was) {
         @streams.get(name) is some(now) and every bar: Int {
@@ -98,6 +98,15 @@ pub type Ensemble {
             now.voice.pattern_for(bar) == was.voice.pattern_for(bar)
           }
         }
+      }
+    }
+  }
+
+  // **Left alone.** A voice with nothing waiting keeps its pattern, until an edit is accepted.
+  claim every method except [set] {
+    every name: Name {
+      if (old @streams).get(name) is some(was) and @streams.get(name) is some(now) {
+        if was.voice.waiting.is_empty() { now.voice.stays_on(was.voice.playing) }
       }
     }
   }
@@ -154,6 +163,14 @@ spec fn Ensemble.is_closing(self, was: Ensemble, name: Name) -> Bool {
   if @streams.get(name) is some(now) {
     was.streams.get(name) is some(earlier) and now.voice.waiting.size < earlier.voice.waiting.size
   }
+}
+
+// The voice has one edit fewer waiting, and is playing the same pattern.
+spec fn Ensemble.has_dropped_one(self, was: Ensemble, name: Name) -> Bool {
+  was.streams.get(name) is some(earlier)
+    and @streams.get(name) is some(now)
+    and now.voice.waiting.size == earlier.voice.waiting.size - 1
+    and now.voice.playing == earlier.voice.playing
 }
 
 // ## Clients
@@ -629,6 +646,9 @@ pub fn Ensemble.cancel(edit self, edit tx: Tx, name: Name, bar: Bar) {
     }
   }
 
+  // This voice has one edit fewer, and plays on.
+  claim if succeeds { @has_dropped_one(old self, name) }
+
   // A voice that wasn't waiting for that call isn't touched.
   claim every voice: Name {
     every id: CallId {
@@ -663,6 +683,7 @@ pub fn Ensemble.cancel(edit self, edit tx: Tx, name: Name, bar: Bar) {
           and now.player == was.player
           and now.voice.sent == was.voice.sent
           and now.voice.granted == was.voice.granted
+          and @has_dropped_one(old self, voice)
       } else {
         identical(@streams.get(voice), (old @streams).get(voice))
       }
@@ -677,18 +698,59 @@ pub fn Ensemble.cancel(edit self, edit tx: Tx, name: Name, bar: Bar) {
 // until then, without waiting in between, so that nobody sees it half done. A busy server may have
 // no room to cancel several wide calls in one change.
 pub fn Ensemble.clear_next(edit self, edit tx: Tx, name: Name) -> Bool {
+  // If it's refused at all, that's the first time, when nothing has changed.
+  claim succeeds == (old self).can_clear(name)
+  claim if succeeds { @can_clear(name) }
+  claim if fails or not result { identical(self, old self) }
+
+  // Each true is one of the voice's edits. At the end, it stays on the pattern that it was playing.
+  claim if succeeds and result { @has_dropped_one(old self, name) }
+  claim if succeeds and not result {
+    @streams.get(name) is some(now) and now.voice.stays_on(now.voice.playing)
+  }
+
+  // That edit's call is cancelled wherever it was waiting. Every other edit and outcome is as it
+  // was.
+  spec first = (old @streams).get(name)?.voice.waiting.first()?.call
+  claim every voice: Name {
+    every id: CallId {
+      if succeeds and id == first and (old self).edit_for(id, voice) is not none {
+        @edit_for(id, voice) is none and @calls.outcome(id, voice) == :cancelled
+      } else {
+        @edit_for(id, voice) == (old self).edit_for(id, voice)
+          and @calls.outcome(id, voice) == (old @calls).outcome(id, voice)
+      }
+    }
+  }
+
   stream = @streams.get(name) else fail Refusal.not_open(name)
 
   // A call that has been heard can't be cancelled. That has to be found before any other is.
-  for change in stream.voice.waiting {
+  for at, change in stream.voice.waiting {
+    invariant every earlier in stream.voice.waiting[..at] {
+      every voice: Name { @calls.outcome(earlier.call, voice) != :playing }
+    }
+
     if not @calls.voices_with(change.call, :playing).is_empty() {
       fail Refusal.too_late_to_clear(change.bar)
     }
   }
 
   bar = stream.voice.waiting.first()?.bar else return false
+  spec call = stream.voice.waiting[0].call
+  prove @edit_for(call, name)?.bar == bar
+  prove every voice: Name { @calls.outcome(call, voice) != :playing }
   @cancel(edit tx, name, bar)
   true
+}
+
+// The voice is open, and no voice has played any call that waits for it.
+spec fn Ensemble.can_clear(self, name: Name) -> Bool {
+  @streams.has(name) and every id: CallId {
+    every voice: Name {
+      @edit_for(id, name) is none or @calls.outcome(id, voice) != :playing
+    }
+  }
 }
 
 pub fn Ensemble.has_finished_call(self, client: ClientId) -> Bool { @calls.has_finished(client) }

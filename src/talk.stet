@@ -144,7 +144,7 @@ fn answer(edit connection: listener.Connection, client: ClientId, line: Str) {
 }
 
 fn run(edit connection: listener.Connection, client: ClientId, tag: Name, command: Command) {
-  // OPEN, CLOSE, SHOW and CANCEL act on the voice that was asked for.
+  // OPEN, CLOSE, SHOW, CANCEL and CLEAR act on the voice that was asked for.
   claim before Ensemble.open(_, _, name, bar) {
     command is :open(voice, first_bar) and name == voice and bar == first_bar
   }
@@ -152,8 +152,14 @@ fn run(edit connection: listener.Connection, client: ClientId, tag: Name, comman
   claim before Ensemble.close(_, _, _, name) { command is :close(voice) and name == voice }
   claim before Ensemble.show(_, name) { command is :show(voice) and name == voice }
   claim before Ensemble.cancel(_, _, name, bar) {
-    command is :cancel(voice, asked) and name == voice and bar == asked
+    match command {
+      :cancel(voice, asked) => name == voice and bar == asked
+      :clear(voice) => name == voice
+      else => false
+    }
   }
+
+  claim before Ensemble.clear_next(_, _, name) { command is :clear(voice) and name == voice }
 
   // A SHOW is one look at the ensemble, and changes nothing.
   claim if command is :show(_) {

@@ -90,6 +90,11 @@ pub spec fn Voice.pattern_for(self, bar: Int) -> Frozen<Pattern> {
   @waiting.last_where(change => change.bar <= bar)?.pattern else @playing
 }
 
+// Nothing is waiting, and every bar to come will be sent with this pattern.
+pub spec fn Voice.stays_on(self, kept: Frozen<Pattern>) -> Bool {
+  @waiting.is_empty() and every bar: Int { @pattern_for(bar) == kept }
+}
+
 // The edit of this call's that's waiting, if any.
 pub spec fn Voice.edit_for(self, call: CallId) -> Edit? {
   claim if result is some(change) { change.call == call and @waiting.has(change) }
@@ -308,6 +313,7 @@ pub fn Voice.call_waiting_at(self, bar: Bar) -> CallId? {
 
 pub fn Voice.withdraw(edit self, call: CallId) {
   claim @sent == old @sent and @granted == old @granted and @playing == old @playing
+  claim if (old self).edit_for(call) is not none { @waiting.size == (old @waiting).size - 1 }
   claim every other: CallId {
     @edit_for(other) == if other == call { none } else { (old self).edit_for(other) }
   }
