@@ -32,6 +32,10 @@ class Client:
             line = self.read_line()
             assert line == expected, f"expected {expected!r}, but got {line!r}"
 
+    def skip_to(self, last):
+        while (line := self.read_line()) != last:
+            assert line, "it was disconnected"
+
     def call(self, line, *reply):
         self.send(line)
         self.expect(*reply)
@@ -81,13 +85,70 @@ def lost_with_nothing_owed(port):
     return expect_drums_freed(port, player)
 
 
-def lost_with_an_answer_owed(port):
+# The answer may fall due at any time, even just as the server is about to give up on the player.
+def lost_with_an_answer_owed(port, due_after):
     player, bassist = drummer(port), Client(port)
     bassist.call("1 OPEN bass 0", "1 OK 0")
     player.call("4 SET bass = c2", "4 WAIT 0")
     player.lose_link()
+    time.sleep(due_after)
     bassist.call("2 CREDIT bass 1", "2 NOTE bass 0 1 c2", "2 OK 1")
     return expect_drums_freed(port, player, bar=1)
+
+
+# The notes may fit in the player's buffer, or only in the server's, or in neither.
+def lost_behind_with_reading(port, bars):
+    player = drummer(port)
+    player.call("4 SET drums = hh*512", "4 WAIT 1")
+    player.send(f"5 CREDIT drums {bars}")
+    player.lose_link()
+    return expect_drums_freed(port, player)
+
+
+def lost_and_still_sending(port, text):
+    player = drummer(port)
+    player.lose_link()
+    for _ in range(40):
+        player.socket.sendall(text.encode())
+        time.sleep(1)
+
+    return expect_drums_freed(port, player)
+
+
+# The link may go at any point between two of the server's checks on a silent player.
+def back_after_20_s(port, silent_for, line):
+    player = drummer(port)
+    time.sleep(silent_for)
+    player.lose_link()
+    if line is not None:
+        player.send(line)
+    time.sleep(20)
+    player.regain_link()
+    time.sleep(150)
+    player.send("5 CREDIT drums 1/2")
+    if line:
+        player.expect("4 OK 1")
+    player.expect("5 NOTE drums 1 1/2 bd", "5 OK 3/2")
+
+
+# A player that grants far ahead and reads as it plays is always owed something, over a good link.
+def reading_as_it_plays(port):
+    player = drummer(port)
+    player.call("4 SET drums = hh*512", "4 WAIT 1")
+    player.send("5 CREDIT drums 1024")
+    for _ in range(200):
+        player.lines.read(7000)
+        time.sleep(1)
+
+    player.skip_to("5 OK 1025")
+
+
+def not_reading_for_under_a_minute(port):
+    player = drummer(port)
+    player.call("\n4 SET drums = hh*512", "4 WAIT 1")
+    player.send("5 CREDIT drums 1024")
+    time.sleep(55)
+    player.skip_to("5 OK 1025")
 
 
 def back_after_20_s_and_silent_for_5_minutes(port):
@@ -107,7 +168,16 @@ def back_after_20_s_and_silent_for_5_minutes(port):
 CASES = [
     (lost_with_notes_owed,),
     (lost_with_nothing_owed,),
-    (lost_with_an_answer_owed,),
+    *[(lost_with_an_answer_owed, due_after) for due_after in range(0, 140, 7)],
+    *[(lost_behind_with_reading, bars) for bars in (1, 8, 12, 16, 24, 32, 64, 1024)],
+    *[(lost_and_still_sending, text) for text in ("7 CREDIT drums 1\n", "\n", "x")],
+    *[
+        (back_after_20_s, silent_for, line)
+        for silent_for in range(0, 70, 7)
+        for line in (None, "", "4 CREDIT drums 0")
+    ],
+    (reading_as_it_plays,),
+    (not_reading_for_under_a_minute,),
     (back_after_20_s_and_silent_for_5_minutes,),
 ]
 
@@ -115,7 +185,7 @@ CASES = [
 # Each case has a server of its own, so they can all run at once. Returns whether it passed.
 def run(case):
     check, *arguments = case
-    name = " ".join([check.__name__, *map(str, arguments)])
+    name = " ".join([check.__name__, *map(repr, arguments)])
     command = [os.environ["PROGRAM"], "--listen", "127.0.0.1:0"]
     with subprocess.Popen(command, stdout=subprocess.PIPE, stderr=subprocess.DEVNULL) as server:
         try:
