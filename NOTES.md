@@ -19,10 +19,12 @@
 12. A call that was cancelled is never heard in any voice.
 13. Unless somebody edits or closes it, a voice plays just what SHOW said, from the bars that it gave.
 14. Once CLEAR has answered `OK`, the voice keeps the pattern that it's playing until somebody edits it again.
+15. If my player loses its link, I can open its voices again within 150 seconds.
 
 ## Other rules that a user would notice
 - A number that's too large or too fine to be a time at all, such as `1000000001` or `1/1000000001`, gets `ERR syntax` and not `ERR limit`.
 - A client that closes its sending side has disconnected. It gets the replies to what it sent, but not the answer to a SET or a CUE that's still waiting.
+- A client whose last line was blank may be dropped after 45 seconds of not reading, rather than a minute.
 - Replies may be held back, up to 64 KB, while the same connection's later calls are run. A finished edit's answer also waits while the rest of its caller's overlong line is skipped.
 - An OPEN that's too far ahead and also has another fault, such as one voice too many, is refused for the other fault.
 - A CUE is refused for the first of these that applies: its `when`, a pattern, a voice, its bar, a voice's 16 cues, a full memory. So on a full server, a CUE for a voice that isn't open gets `ERR not-open`, where a SET gets `ERR limit`.

@@ -1,5 +1,6 @@
 // These tests run the real main on a simulated network and clock, so a wait takes no time and a
 // race can be repeated.
+import sockets { SocketOption }
 import tasks
 import server/scenarios { checkpoint, close, send_sigterm, wait, write_bytes }
 import ./model { Action, Client, Instrument, Model }
@@ -889,6 +890,25 @@ test "a call's answer doesn't wait for the rest of a line that its caller has be
     _ = send("player", "2 CREDIT drums 1")
     expect receive("ann") == ["1 OK 0"]
     expect send("ann", "ums = sn") == ["2 WAIT 1"]
+  })
+}
+
+fn time_set_for(option: SocketOption) -> Duration {
+  last_set = Sockets.set_option.calls.last_where(call => call.args.what == option)
+  :time(time) = last_set?.args.value else panic("{option.name} wasn't set")
+  time
+}
+
+// The simulated network has no TCP timers, so slow/link.py checks what comes of these.
+test "the system is told to give up on a lost link in time, but not on a short outage"
+    with scenarios {
+  lines = each("", "\n", "\n\n2 SHOW drums")
+  with_server(() => {
+    _ = send("ann", "1 OPEN drums{lines}")
+    patience = time_set_for(:user_timeout)
+    expect 2 * 20s < patience < 150s / 2
+    expect time_set_for(:keepalive_idle) + 20s + time_set_for(:keepalive_interval) < patience
+    expect if lines == "\n" { patience < 150s / 3 } else { patience >= 1m }
   })
 }
 

@@ -7,6 +7,7 @@ import server/listener
 import ./calls { Call, ClientId }
 import ./ensemble { Ensemble, Part, Stage }
 import ./fraction { Bar }
+import ./link
 import ./name { Name }
 import ./protocol { Command }
 import ./refusal { Refusal }
@@ -68,7 +69,8 @@ pub fn handle_connection(edit connection: listener.Connection) {
   }
 
   client = Client { id: shared_state.change(Stage, (stage, _) => stage.join()) }
-  connection.idle_timeout = forever  // Performers pause to listen. TCP keepalive drops a dead one.
+  connection.idle_timeout = forever  // Performers pause to listen.
+  var its_link = link.watch(connection.socket)
   answer(edit connection, client.id, first_line)
   loop {
     send_finished_calls(edit connection, client.id)
@@ -78,7 +80,9 @@ pub fn handle_connection(edit connection: listener.Connection) {
       continue
     }
 
-    if line is some(bytes) { answer(edit connection, client.id, bytes.utf8_lossy()) }
+    text = line?.utf8_lossy() else continue
+    its_link.note_line(text)
+    answer(edit connection, client.id, text)
   }
 }
 
