@@ -196,6 +196,38 @@ test "an edit with a mistake anywhere in it changes no voice" with scenarios {
   })
 }
 
+test "a slip with a colon is refused, and the previous pattern plays on" with scenarios {
+  with_server(() => {
+    _ = send("ann", "1 OPEN drums\n2 SET drums = bd sn\n3 CREDIT drums 1")
+    for (request, column) in [
+      ("SET drums = [bd sn]:3", 8),
+      ("SET drums = bd(3,8):2", 8),
+      ("SET drums = bd:<1 2>", 1),
+      ("SET drums = bd :3", 4),
+      ("CUE 1 drums = hh sn:", 4),
+    ] {
+      expect send("ann", "x {request}")
+        == ["x ERR pattern drums {column} a sound can't begin or end with a colon"]
+    }
+
+    expect send("ann", "4 CREDIT drums 1")
+      == ["4 NOTE drums 1 1/2 bd", "4 NOTE drums 3/2 1/2 sn", "4 OK 2"]
+  })
+}
+
+test "a sound can have colons inside it, and needs no space before a bracket" with scenarios {
+  with_server(() => {
+    expect send("ann", "1 OPEN drums\n2 SET drums = bd:3[sn:1 a:b:c]~") == ["1 OK 0", "2 WAIT 0"]
+    expect send("ann", "3 CREDIT drums 1") == [
+      "3 NOTE drums 0 1/3 bd:3",
+      "3 NOTE drums 1/3 1/6 sn:1",
+      "3 NOTE drums 1/2 1/6 a:b:c",
+      "2 OK 0",
+      "3 OK 1",
+    ]
+  })
+}
+
 test "an edit that one voice has no room for changes none of the others" with scenarios {
   with_server(() => {
     _ = send("player", "1 OPEN fast\n2 OPEN stalled")
