@@ -9,11 +9,14 @@ pub const max_steps = 10_000
 
 pub type Count = Int where 1 <= it <= max_steps
 
+// A colon joins the parts of a sound, as in `bd:3`, so one at either end is a slip.
+pub type Sound = Text where not it.starts_with(":") and not it.ends_with(":")
+
 pub type Nodes = List<Node> where it.size > 0
 
 pub type Node =
   | rest
-  | sound(Text)
+  | sound(Sound)
   | sequence(Nodes)     // The nodes share the slot equally.
   | alternation(Nodes)  // The nodes take turns, one each time that the slot is played.
   | layers(Nodes)       // The nodes all play at once.

@@ -4,7 +4,7 @@ import ./notation
 type Times = Int where 1 <= it <= 5
 type Rotation = Int where 0 <= it <= 9
 
-table Sound {
+table Drum {
   bd
   sn
   hh
@@ -21,7 +21,7 @@ table Rhythm  | beats: Int | drawn: Str {
 // A group's first member is apart from the others, so that there's always one.
 type Shape =
   | rest
-  | sound(Sound)
+  | sound(Drum)
   | sequence(Shape, List<Shape>)
   | alternation(Shape, List<Shape>)
   | layers(Shape, List<Shape>)
