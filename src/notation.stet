@@ -1,7 +1,7 @@
 // Reads the patterns that performers type. README.md describes the notation.
 import scan { Scanner }
 import ./fraction
-import ./pattern { Beats, Excess, Node, Pattern }
+import ./pattern { Beats, Excess, Node, Pattern, Sound }
 
 const max_nesting = 32
 const max_sound_size = 32
@@ -116,7 +116,10 @@ fn parse_sound(edit input: Scanner) -> Node fails Mistake {
     fail mistake_at(input, start, "a sound can have {max_sound_size} characters at most")
   }
 
-  :sound(word)
+  sound =
+    Sound.of(word) else fail mistake_at(input, start, "a sound can't begin or end with a colon")
+
+  :sound(sound)
 }
 
 // This reads a whole word, or `bd*2.5` would pass for `bd*2` and a sound called `.5`.

@@ -80,6 +80,13 @@ test "a mistake is reported with its column" {
   expect mistake_in("a {"b".repeat(33)}") == "3 a sound can have 32 characters at most"
 }
 
+test "a colon can only be inside a sound, and other marks can be anywhere" {
+  expect bar_of("a::b .5 -a_ #1.") == "a::b 0 1/4, .5 1/4 1/4, -a_ 1/2 1/4, #1. 3/4 1/4"
+  word = each(":a", "a:", ":a:", "::a", "a:b:", ":3")
+  before = each("", "b ", "~", "[b]", "<b c>", "b(3,8)", "b,", "[")
+  expect mistake_in("{before}{word}") == "{before.size + 1} a sound can't begin or end with a colon"
+}
+
 test "nesting is limited" {
   expect bar_of("[".repeat(32) + "a" + "]".repeat(32)) == "a 0 1"
   expect mistake_in("[".repeat(4000)) == "33 brackets can be nested 32 deep at most"
