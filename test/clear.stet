@@ -1,10 +1,7 @@
 // Checks CLEAR on the built server, at its largest and when the memory is full.
 import net
 import ./harness { Client, with_server }
-import ./load {
-  LoudPlayer, expect_connected, fill_memory, fill_to_the_brim, join_loudly, late_bar, long_tag,
-  open_late_voice, shortest_names, stall_with_rests_owed,
-}
+import ./load { Band, expect_connected, fill_to_the_brim, long_tag, open_late_voice }
 
 // A voice can be stopped for good, however full the server is.
 fn check_full_server(port: net.Port) {
@@ -26,38 +23,10 @@ fn check_full_server(port: net.Port) {
   player.call("4 CREDIT drums 7/2", "4 OK 9")
 }
 
-// Loud players have every connection but the performer's, and share as many voices as one line can
-// name. Those stand at bar 0.
-type Band { performer: Client, players: List<LoudPlayer>, names: List<Text> }
-
-fn Band.new(port: net.Port) -> Band {
-  var performer = open_late_voice(port), players = List<LoudPlayer>()
-  while join_loudly(port, players.size) is some(player) { players.push(player) }
-
-  names = shortest_names(1640)
-  for n, name in names {
-    players[n % players.size].client.call("1 OPEN {name} 0", "1 OK 0")
-  }
-
-  Band { performer, players, names }
-}
-
-fn Band.each_is(self, what: Str, separator: Str) -> Text {
-  @names.map(name => "{name}={what}").join(separator)
-}
-
-// Fills the server, and stalls each player with answers owed for `silenced` and the spare voices.
-fn Band.fill_and_stall(edit self, silenced: [Text]) {
-  var spares = List<Text>()
-  fill_memory(edit @performer)
-  for edit player in @players { spares.append(player.open_spare_voices(late_bar)) }
-  stall_with_rests_owed(edit @players, edit @performer, silenced, spares)
-}
-
 // Each voice holds 16 SETs and 16 cues that name them all. One CLEAR withdraws all of those calls,
 // and nobody is disconnected.
 fn check_clearing_widest_calls(port: net.Port) {
-  var band = Band(port)
+  var band = Band(port, open_late_voice(port))
   for bar in 0..32 {
     verb = if bar < 16 { "SET" } else { "CUE {bar}" }
     band.performer.call("1 OPEN lead {bar}", "1 OK {bar}")  // This gives each SET its own bar.
@@ -77,7 +46,7 @@ fn check_clearing_widest_calls(port: net.Port) {
 
 // The same goes for a small server, where every player is owed an answer for every voice.
 fn check_clearing_with_most_owed(port: net.Port, cues: Int) {
-  var band = Band(port)
+  var band = Band(port, open_late_voice(port))
   for bar in 1..=cues {
     band.performer.call("{bar} CUE {bar} {band.each_is("~", ";")}", "{bar} WAIT {bar}")
   }

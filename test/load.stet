@@ -195,3 +195,31 @@ pub fn stall_with_rests_owed(
   send_rests(edit last, early, 0)
   send_rests(edit last, late, late_bar)
 }
+
+// Loud players have every connection that's left, and share as many voices as one line can name.
+// Those stand at bar 0. The first `already_open` of them belong to some other player.
+pub data Band { performer: Client, players: List<LoudPlayer>, names: List<Text> }
+
+pub fn Band.new(port: net.Port, take performer: Client, already_open: Size = 0) -> Band {
+  var players = List<LoudPlayer>()
+  while join_loudly(port, players.size) is some(player) { players.push(player) }
+
+  names = shortest_names(1640)
+  for n in already_open..names.size {
+    players[n % players.size].client.call("1 OPEN {names[n]} 0", "1 OK 0")
+  }
+
+  Band { performer, players, names }
+}
+
+pub fn Band.each_is(self, what: Str, separator: Str) -> Text {
+  @names.map(name => "{name}={what}").join(separator)
+}
+
+// Fills the server, and stalls each player with answers owed for `silenced` and the spare voices.
+pub fn Band.fill_and_stall(edit self, silenced: [Text]) {
+  var spares = List<Text>()
+  fill_memory(edit @performer)
+  for edit player in @players { spares.append(player.open_spare_voices(late_bar)) }
+  stall_with_rests_owed(edit @players, edit @performer, silenced, spares)
+}
