@@ -1,3 +1,4 @@
+import sim
 import ./notation
 
 // An ensemble with one client, which has opened drums and bass.
@@ -69,4 +70,56 @@ test "nothing is left behind by a client that leaves with calls unfinished" {
   expect rehearsal.set("both", ["drums", "bass"]) == 3
   while not rehearsal.stage.leave(edit rehearsal.tx, rehearsal.client) {}
   expect rehearsal.stage.streams.is_empty() and rehearsal.stage.calls.is_empty()
+}
+
+// Every way that a voice's waiting edits can end which a full server mustn't refuse.
+type Ending = close | leave | rest | play
+
+fn end_edits(client: ClientId, voice: Name, ending: Ending) {
+  match ending {
+    :close => while not shared_state.change(
+      Stage,
+      (stage, tx) => stage.close(edit tx, client, voice),
+    ) {}
+    :leave => while not shared_state.change(Stage, (stage, tx) => stage.leave(edit tx, client)) {}
+    :rest => {
+      parts = [Part { voice, pattern: Frozen.of(pattern.silence()) }]
+      _ = shared_state.change(
+        Stage,
+        (stage, tx) => stage.set(edit tx, client, "x", :earliest, parts),
+      )
+    }
+    :play => {
+      _ = shared_state.change(Stage, (stage, _) => stage.grant(client, voice, fraction.bars(1)))
+      _ = shared_state.change(Stage, (stage, tx) => stage.advance(edit tx, client, voice))
+    }
+  }
+}
+
+// A connection has this much to work in, however full the server is.
+const least_working_memory = 256 << 10
+
+test "ending a voice's edits takes little memory, however wide their calls are" with Stage = new() {
+  ending = each(Ending.all)
+  are_finished = each(false, true)
+  (player, caller) = shared_state.change(Stage, (stage, _) => (stage.join(), stage.join()))
+  names = List.filled_by(1640, n => Name("v{n}"))
+  shared_state.change(Stage, (stage, tx) => {
+    _ = stage.open(player, names[0], 0)
+
+    // This is the most that a rest replaces. The other voices' edits are left out, to save time.
+    for bar in 0..=16 {
+      call = stage.calls.begin(caller, "{bar}", bar, names)
+      kind: voice.Kind = if bar == 0 { :cue } else { :set }
+      _ = stage.streams.at_to_edit(names[0]).voice
+        .schedule(Edit { call, kind, bar, pattern: stage.silence })
+      if are_finished {
+        for name in names[1..] { stage.calls.settle(edit tx, call, name, :replaced) }
+      }
+    }
+  })
+
+  // The next change stores those calls.
+  _ = shared_state.change(Stage, (stage, _) => stage.join())
+  expect sim.bytes_allocated(() => end_edits(player, names[0], ending)) < least_working_memory
 }
