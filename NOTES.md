@@ -13,13 +13,14 @@
 6. My edit's call finishes once, and says that it worked only when the change has taken effect.
 7. Only the player that opened a voice can move it on or close it, and a slow player holds up nobody else's stream.
 8. While a voice is open, no OPEN moves the default bar on by more than 64. That's the first bar that no open voice has begun.
-9. However full the patterns' memory is, I can silence any open voice from its next bar, until its next cue. The one exception is on a server of under 40M, which may refuse a rest that replaces 16 very wide calls while every other connection is stalled.
+9. However full the patterns' memory is, I can silence any open voice from its next bar, until its next cue.
 10. Silencing voices on a full server, however many and however often, disconnects nobody and changes no other voice's notes.
 11. My cue starts at exactly the bar that I was told. Only a newer edit for that bar, a CANCEL, a CLEAR of one of its voices or the voice's closing takes it away.
 12. A call that was cancelled is never heard in any voice.
 13. Unless somebody edits or closes it, a voice plays just what SHOW said, from the bars that it gave.
 14. Once CLEAR has answered `OK`, the voice keeps the pattern that it's playing until somebody edits it again.
 15. If my player loses its link, I can open its voices again within 150 seconds.
+16. Closing one voice never costs me my connection or another voice, however full the server is.
 
 ## Other rules that a user would notice
 - A number that's too large or too fine to be a time at all, such as `1000000001` or `1/1000000001`, gets `ERR syntax` and not `ERR limit`.

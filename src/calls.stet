@@ -5,36 +5,17 @@ import tasks
 import ./fraction { Bar }
 import ./name { Name }
 import ./outbox { Outbox }
+import ./outcomes { Outcome, Outcomes }
 import ./voice { CallId }
 
 const call_finished = tasks.Notify.new()
 
 pub type ClientId = Int
 
-// What has become of a call's edit of one voice.
-pub type Outcome = waiting | playing | replaced | closed | cancelled
-
-pub data Call {
-  id: ProofOnly<CallId>,
-  caller: ClientId,
-  tag: Name,
-  bar: Bar,
-  outcomes: Map<Name, Outcome>,
-}
+pub data Call { id: ProofOnly<CallId>, caller: ClientId, tag: Name, bar: Bar, outcomes: Outcomes }
 
 pub spec fn Call.is_waiting(self) -> Bool {
-  any _, outcome in @outcomes { outcome is :waiting }
-}
-
-// The two are alike in all that code can see. They needn't be `identical`, which also compares the
-// hash tables behind their outcomes.
-pub spec fn Call.is_copy_of(self, original: Call?) -> Bool {
-  original is some(other)
-    and @id == other.id
-    and @caller == other.caller
-    and @tag == other.tag
-    and @bar == other.bar
-    and @outcomes.entry_list() == other.outcomes.entry_list()
+  any voice: Name { @outcomes.get(voice) == :waiting }
 }
 
 pub type Calls {
@@ -126,7 +107,7 @@ pub fn Calls.begin(edit self, caller: ClientId, tag: Name, bar: Bar, voices: [Na
   }
 
   @last_id += 1
-  outcomes = Map.of(voices, voice => (voice, Outcome.waiting))
+  outcomes = Outcomes(voices, :waiting)
   @unfinished.put(@last_id, Call { id: proof_only(@last_id), caller, tag, bar, outcomes })
   @last_id
 }
@@ -138,8 +119,8 @@ pub fn Calls.settle(edit self, edit tx: Tx, id: CallId, voice: Name, outcome: Ou
   claim @last_id == old @last_id and @has_settled(old self, [id], voice, outcome)
 
   edit call = @unfinished.at_to_edit(id)
-  call.outcomes[voice] = outcome
-  if call.outcomes.any((_, each) => each is :waiting) { return }
+  call.outcomes.set(voice, outcome)
+  if call.outcomes.has(:waiting) { return }
 
   if edit @outboxes.get_to_edit(call.caller) is some(outbox) {
     outbox.add(call)
@@ -173,7 +154,9 @@ pub fn Calls.voices_with(self, id: CallId, outcome: Outcome) -> List<Name> {
     every i in 0..j { result[i] != result[j] }
   }
 
-  @unfinished.at(id).outcomes.filter_map((voice, its) => if its == outcome { voice } else { none })
+  @unfinished.at(id).outcomes
+    .list()
+    .filter_map(((voice, its)) => if its == outcome { voice } else { none })
 }
 
 pub fn Calls.has_finished(self, client: ClientId) -> Bool {
@@ -187,14 +170,14 @@ pub fn Calls.take_finished(edit self, client: ClientId) -> Call? {
   claim (old @outboxes).get(client) is some(was)
     and @outboxes.get(client) is some(now)
     and match result {
-      some(call) => call.is_copy_of(was.added.get(was.taken()))
+      some(call) => identical(call, was.added.get(was.taken()))
       none => was.taken() == was.added.size
     }
     and identical(now.added, was.added)
     and now.taken() == was.taken() + if result is none { 0 } else { 1 }
 
   claim if result is some(call) {
-    call.caller == client and call.is_copy_of(@call(call.id)) and not call.is_waiting()
+    call.caller == client and identical(call, @call(call.id)) and not call.is_waiting()
   }
 
   @outboxes.at_to_edit(client).take_next(client)

@@ -1,9 +1,10 @@
 // The state that all connections share. A change runs on a draft, so if it fails or panics, the
 // state stays as it was and the other connections carry on.
 import shared_state { SharedState, Table, Tx, Visitor }
-import ./calls { Call, Calls, ClientId, Outcome }
+import ./calls { Call, Calls, ClientId }
 import ./fraction { Bar, Fraction }
 import ./name { Name }
+import ./outcomes { Outcome }
 import ./pattern { Pattern }
 import ./refusal { Refusal }
 import ./timing { Timing }
@@ -16,8 +17,8 @@ pub const max_bars_per_grant = 1024
 // How far past the default bar a voice can be opened, while any other is open.
 const max_bars_ahead = 64
 
-// A change copies every call that it settles, and a busy server may have no room to copy all of a
-// voice's. So one that has more than this waiting is closed in several changes.
+// A change copies the outcomes of every call that it settles. So that closing a voice needs hardly
+// any memory, one that has more than this waiting is closed in several changes.
 const max_edits_closed_at_once = 8
 
 // A pattern, and the voice that is to play it.
@@ -757,7 +758,7 @@ pub fn Ensemble.has_finished_call(self, client: ClientId) -> Bool { @calls.has_f
 
 pub fn Ensemble.take_finished_call(edit self, client: ClientId) -> Call? {
   claim if result is some(call) {
-    call.caller == client and call.is_copy_of(@calls.call(call.id)) and not call.is_waiting()
+    call.caller == client and identical(call, @calls.call(call.id)) and not call.is_waiting()
   }
 
   @calls.take_finished(client)

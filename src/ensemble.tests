@@ -26,7 +26,7 @@ fn Rehearsal.play(edit self, voice: Name, bars: Bar) {
 fn Rehearsal.finished(edit self) -> List<Text> {
   var found = List<Text>()
   while @stage.take_finished_call(@client) is some(call) {
-    found.push("{call.tag} {call.outcomes.map((_, outcome) => outcome.name).join(" ")}")
+    found.push("{call.tag} {call.outcomes.list().map(((_, outcome)) => outcome.name).join(" ")}")
   }
 
   found

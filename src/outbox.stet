@@ -25,7 +25,7 @@ pub type Outbox {
   }
 
   claim every at in @next_to_take..@added.size {
-    if @added[at].outcomes.size != 1 { identical(@wide_calls.get(at), @added[at]) }
+    if @added[at].outcomes is :several(_) { identical(@wide_calls.get(at), @added[at]) }
   }
 
 // How many of the calls have been taken.
@@ -64,7 +64,7 @@ pub fn Outbox.take_next(edit self, caller: ClientId) -> Call? {
   proved require every call in @added { call.caller == caller }
 
   claim (result is none) == ((old self).taken() == @added.size) and identical(@added, old @added)
-  claim if result is some(call) { call.is_copy_of(@added[(old self).taken()]) }
+  claim if result is some(call) { identical(call, @added[(old self).taken()]) }
   claim @taken() == (old self).taken() + if result is none { 0 } else { 1 }
 
   if @is_empty() { return none }

@@ -1,12 +1,12 @@
-import ./calls { Outcome }
 import ./fraction { Bar }
 import ./name { Name }
+import ./outcomes { Outcome, Outcomes }
 import ./protocol { finished_line }
 
 const caller = 7
 
 fn call_for(tag: Name, bar: Bar, voices: [Name], outcome: Outcome) -> Call {
-  Call { id: proof_only(0), caller, tag, bar, outcomes: Map.of(voices, voice => (voice, outcome)) }
+  Call { id: proof_only(0), caller, tag, bar, outcomes: Outcomes(voices, outcome) }
 }
 
 fn Outbox.take_line(edit self) -> Text? { finished_line(try @take_next(caller)) }

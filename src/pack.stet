@@ -1,9 +1,10 @@
 // A run of one client's finished calls, stored tightly. A rest is accepted however full the server
 // is, so a client that isn't reading can be owed an answer for every voice. As Calls those would
 // take twice the memory that's kept for its connection. Here each takes 76 bytes at most.
-import ./calls { Call, ClientId, Outcome }
+import ./calls { Call, ClientId }
 import ./fraction { Bar }
 import ./name { Name }
+import ./outcomes { Outcome }
 
 // A change copies the pack that it adds to, which this keeps to about 5 KB.
 pub const max_calls = 64
@@ -25,7 +26,7 @@ pub type Pack {
 }
   claim @briefs.size == @calls.size
   claim every at, call in @calls {
-    if call.outcomes.size == 1 {
+    if call.outcomes is :one(_, _) {
       @briefs[at].describes(call, @names.bytes)
     } else {
       @briefs[at].outcome is none
@@ -36,9 +37,9 @@ spec fn Brief.describes(self, call: Call, names: [u8]) -> Bool {
   @tag_at <= @voice_at <= @end <= names.size
     and names[@tag_at..@voice_at] == call.tag.bytes
     and @bar == call.bar
-    and call.outcomes.entry_list() is [only]
-    and names[@voice_at..@end] == only.key.bytes
-    and @outcome == only.value
+    and call.outcomes is :one(voice, outcome)
+    and names[@voice_at..@end] == voice.bytes
+    and @outcome == outcome
 }
 
 pub fn Pack.new() -> Pack {
@@ -51,10 +52,10 @@ pub fn Pack.new() -> Pack {
 pub fn Pack.add(edit self, call: Call) -> Bool {
   proved require @calls.size < max_calls
 
-  claim identical(@calls, old @calls + [call]) and result == (call.outcomes.size == 1)
+  claim identical(@calls, old @calls + [call]) and result == (call.outcomes is :one(_, _))
 
   @calls = proof_only(@calls + [call])
-  if call.outcomes.size != 1 {
+  :one(voice, outcome) = call.outcomes else {
     @briefs.push(Brief {})
     return false
   }
@@ -62,8 +63,7 @@ pub fn Pack.add(edit self, call: Call) -> Bool {
   tag_at = u16(@names.size)
   @names.add(call.tag)
   voice_at = u16(@names.size)
-  @names.add(call.outcomes.key_at(0))
-  outcome = call.outcomes.value_at(0)
+  @names.add(voice)
   @briefs.push(Brief { tag_at, voice_at, end: u16(@names.size), outcome, bar: u32(call.bar) })
   true
 }
@@ -72,8 +72,8 @@ pub fn Pack.add(edit self, call: Call) -> Bool {
 pub fn Pack.call_at(self, at: Size, caller: ClientId) -> Call? {
   proved require at < @calls.size and @calls[at].caller == caller
 
-  claim (result is none) == (@calls[at].outcomes.size != 1)
-  claim if result is some(call) { call.is_copy_of(@calls[at]) }
+  claim (result is none) == (@calls[at].outcomes is :several(_))
+  claim if result is some(call) { identical(call, @calls[at]) }
 
   brief = @briefs[at]
   outcome = try brief.outcome
@@ -82,6 +82,6 @@ pub fn Pack.call_at(self, at: Size, caller: ClientId) -> Call? {
     caller,
     tag: Name(@names[brief.tag_at..brief.voice_at]),
     bar: Bar(brief.bar),
-    outcomes: Map.of_pairs([(Name(@names[brief.voice_at..brief.end]), outcome)]),
+    outcomes: :one(Name(@names[brief.voice_at..brief.end]), outcome),
   }
 }

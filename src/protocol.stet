@@ -160,14 +160,15 @@ spec fn lines_for(tag: Str, voice: Name, notes: [Note]) -> [u8] {
 // The last line of the reply to a SET or a CUE.
 pub fn finished_line(call: Call) -> Text {
   // It says OK only if every one of the call's voices has played the edit.
-  claim if every _, outcome in call.outcomes { outcome is :playing } {
+  claim if every voice: Name { call.outcomes.get(voice) is none | :playing } {
     result == "{call.tag} OK {call.bar}\n"
   } else {
     result.starts_with("{call.tag} MISSED {call.bar} ")
   }
 
-  if call.outcomes.all((_, outcome) => outcome is :playing) { return "{call.tag} OK {call.bar}\n" }
+  each = call.outcomes.list()
+  if each.all(((_, outcome)) => outcome is :playing) { return "{call.tag} OK {call.bar}\n" }
 
-  outcomes = call.outcomes.map((voice, outcome) => "{voice}={outcome.name}")
+  outcomes = each.map(((voice, outcome)) => "{voice}={outcome.name}")
   "{call.tag} MISSED {call.bar} {outcomes.join(" ")}\n"
 }

@@ -25,8 +25,8 @@ const no_tag = "*"
 // fills, and the answers to its rests, of which it can be owed one for each voice.
 const memory_per_connection = 512 << 10
 
-// What one connection may need besides, until it next waits. The most is for silencing a voice,
-// which copies each of the calls that it replaces twice.
+// What one connection may need besides, until it next waits, as to work out a long bar's notes or
+// to switch or cancel a great many voices.
 const working_memory = 4 << 20
 
 // The listener would give its half of the memory to as many connections as fit. This leaves some of
@@ -292,8 +292,14 @@ fn has_memory_for_patterns() -> Bool {
 
 // A change copies every call whose edit it replaces, which can take more memory than a connection
 // has. So it gets a task of its own, and running out refuses the call rather than disconnecting.
-fn switch_voices(client: ClientId, tag: Name, timing: Timing, parts: [Part]) -> Bar {
-  limits = tasks.Limits { memory: max_memory }
+fn switch_voices(
+  client: ClientId,
+  tag: Name,
+  timing: Timing,
+  parts: [Part],
+  memory: Int = max_memory,
+) -> Bar {
+  limits = tasks.Limits { memory }
   tasks.isolated(limits, count_frozen: false, count_nested: false, () => {
     shared_state.change(Stage, (stage, tx) => stage.set(edit tx, client, tag, timing, parts))
   }) catch tasks.StopReport(report) {

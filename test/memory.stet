@@ -45,15 +45,13 @@ fn check_leaving_wide_calls(port: net.Port) {
   performer.call("1 OPEN solo0 0", "1 OK 0")
 }
 
-// An edit that would replace too much at once is refused. It changes nothing, its caller stays
-// connected, and the same voices can be switched a few at a time.
+// One edit can replace all of those calls.
 fn check_replacing_wide_calls(port: net.Port) {
   crowd = Crowd(port)
   var soloist = Client(port), performer = Client(port)
   make_wide_calls(crowd, edit soloist, edit performer)
   parts = List.filled_by(256, v => "solo{v}=b")
-  soloist.call("2 SET {parts.join(";")}", "2 ERR limit that would replace too many edits at once")
-  for some_parts in parts.chunks(16) { soloist.call("3 SET {some_parts.join(";")}", "3 WAIT 0") }
+  soloist.call("2 SET {parts.join(";")}", "2 WAIT 0")
   expect_wide_calls_missed(crowd, edit performer, "replaced")
 }
 
