@@ -2,6 +2,7 @@
 import net
 import tasks
 import ./harness { Client, with_server }
+import ./load { Band, expect_connected, open_late_voice }
 
 const voices_per_player = 256
 
@@ -31,16 +32,16 @@ fn Choir.play(edit self, v: Int, bar: Int) {
 
 type Ending = rest | close
 
-// Ends the pattern of a voice that stands at bar 1, and leaves it silent at bar 2.
-fn Choir.end(edit self, v: Int, ending: Ending) {
+// Ends the pattern of a voice that stands at `bar`, and leaves it silent at the next.
+fn Choir.end(edit self, v: Int, bar: Int, ending: Ending) {
   match ending {
     :rest => {
-      @performer.call("2 SET v{v} = ~", "2 WAIT 1")
-      @play(v, 1)
+      @performer.call("2 SET v{v} = ~", "2 WAIT {bar}")
+      @play(v, bar)
     }
     :close => {
       @player_of(v).call("4 CLOSE v{v}", "4 OK")
-      @player_of(v).call("1 OPEN v{v} 2", "1 OK 2")
+      @player_of(v).call("1 OPEN v{v} {bar + 1}", "1 OK {bar + 1}")
     }
   }
 }
@@ -50,7 +51,7 @@ fn check_alternate_voices(port: net.Port, at_least: Int, ending: Ending, pause: 
   var choir = Choir(port, "bd ".repeat(400))
   if choir.size < at_least { panic("a fresh server only held {choir.size} patterns") }
 
-  for v in 0..300 by 2 { choir.end(v, ending) }
+  for v in 0..300 by 2 { choir.end(v, 1, ending) }
   _ = tasks.sleep(pause)
   choir.performer.call("5 SET v0 = bd", "5 WAIT 2")
 
@@ -66,7 +67,56 @@ fn check_alternate_voices(port: net.Port, at_least: Int, ending: Ending, pause: 
   }
 }
 
+// Every pattern that's ended can be put back, however few or many go, and however often. The server
+// is then about as full as it was.
+fn check_putting_back(port: net.Port, pattern: Str) {
+  var choir = Choir(port, pattern), bars = List.filled(choir.size, 1)
+  for ending in Ending.all {
+    for gap in [choir.size, 7, 2, 1] {
+      for v in 0..choir.size by gap { choir.end(v, bars[v], ending) }
+      for v in 0..choir.size by gap {
+        if not choir.performer.try_set("v{v}", pattern, bars[v] + 1) {
+          panic("v{v} couldn't have {pattern.first_bytes(20)} back, with a gap of {gap}")
+        }
+
+        choir.play(v, bars[v] + 1)
+        bars[v] += 2
+      }
+    }
+  }
+
+  for v in 0..=choir.size / 10 + 1 {
+    if not choir.performer.try_set("v{v}", pattern, bars[v]) { return }
+  }
+
+  panic("the server took over a tenth more of {pattern.first_bytes(20)}")
+}
+
+// The answers that stalled players are owed don't take the room that a pattern leaves.
+fn check_among_stalled_players(port: net.Port) {
+  var band = Band(port, open_late_voice(port))
+  band.fill_and_stall(copy band.names)
+  band.performer.expect_reply("x CLOSE full0", ["x OK", "2 MISSED 0 full0=closed"])
+  band.performer.call("y SET full1 = {"a ".repeat(4000)}", "y WAIT 0")
+  band.performer.expect_line("2 MISSED 0 full1=replaced")
+  expect_connected(edit band.performer, band.players)
+}
+
 fn main() {
+  for (step, count) in [
+    ("bd ", 40),
+    ("a ", 4000),
+    ("~", 8000),
+    ("{"s".repeat(32)} ", 100),
+    ("<a b c>", 200),
+    ("[a,b]*2 ", 100),
+    ("a(1,1) ", 1000),
+  ] {
+    with_server("32M", port => check_putting_back(port, step.repeat(count)))
+  }
+
+  with_server("32M", port => check_among_stalled_players(port))
+
   // A fresh server has to hold nine tenths of 549, 1,114 and 2,257.
   sizes: List<(Setting, Int)> = [("64M", 495), ("128M", 1003), ("256M", 2032)]
   for (memory, at_least) in sizes {
