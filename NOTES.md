@@ -21,6 +21,7 @@
 14. Once CLEAR has answered `OK`, the voice keeps the pattern that it's playing until somebody edits it again.
 15. If my player loses its link, I can open its voices again within 150 seconds.
 16. Closing one voice never costs me my connection or another voice, however full the server is.
+17. The room that a silenced or closed voice's pattern took can be used again.
 
 ## Other rules that a user would notice
 - A number that's too large or too fine to be a time at all, such as `1000000001` or `1/1000000001`, gets `ERR syntax` and not `ERR limit`.
@@ -32,5 +33,6 @@
 - A CANCEL that finds nothing waiting gets `ERR not-waiting`, even if that's because the voice has just played the edit.
 - SHOW keeps whatever white space was typed inside a pattern, including tabs, form feeds and carriage returns. Only a line feed ends a line.
 - Only a bare `~` gets past a full memory. Other ways to write silence, such as `[~]` or `~*1`, are refused like any pattern.
-- Rests count toward the patterns' share of memory, though they're never refused for it. Thousands that wait at once leave about 1 MB of it in use, so silencing a large pattern along with them may not make room for another.
+- Open voices, lone rests and their answers count toward filling the patterns' share of memory, though they're never refused for it. They don't take the room that a pattern has given up.
+- A waiting edit takes about 200 bytes besides its pattern, until its call is answered. So putting many patterns back at once may leave the last few refused until the others have played.
 - Nothing is saved across a restart.

@@ -12,7 +12,24 @@ const call_finished = tasks.Notify.new()
 
 pub type ClientId = Int
 
-pub data Call { id: ProofOnly<CallId>, caller: ClientId, tag: Name, bar: Bar, outcomes: Outcomes }
+pub data Call {
+  id: ProofOnly<CallId>,
+  caller: ClientId,
+  tag: Name,
+  bar: Bar,
+  outcomes: Outcomes,
+  is_lone_rest: Bool,
+}
+
+// About how many bytes a call for this many voices takes, with its edits but not their patterns.
+pub fn memory_for(voices: Size) -> Int {
+  if voices == 1 { 200 } else { 300 + 80 * voices }
+}
+
+// A lone rest is never refused, so it comes out of the memory that's kept for connections.
+pub fn Call.memory(self) -> Int {
+  if @is_lone_rest { 0 } else { memory_for(@outcomes.size()) }
+}
 
 pub spec fn Call.is_waiting(self) -> Bool {
   any voice: Name { @outcomes.get(voice) == :waiting }
@@ -22,6 +39,7 @@ pub type Calls {
   unfinished: Table<CallId, Call> = Table(),
   outboxes: Table<ClientId, Outbox> = Table(),  // Each connected client has one.
   pub readonly last_id: CallId = 0,
+  pub readonly memory: Int = 0,  // What the calls take, until their answers have been sent.
 
   // Every call that has finished, as it was then.
   finished: ProofOnly<SpecMap<CallId, Call>> = proof_only(SpecMap<CallId, Call>()),
@@ -87,10 +105,18 @@ pub fn Calls.remove_caller(edit self, client: ClientId) {
   claim @has_same_calls(old self) and @keeps_other_outboxes(old self, client)
   claim not @outboxes.has(client)
 
+  @memory -= @outboxes.get(client)?.memory else 0
   @outboxes.remove(client)
 }
 
-pub fn Calls.begin(edit self, caller: ClientId, tag: Name, bar: Bar, voices: [Name]) -> CallId {
+pub fn Calls.begin(
+  edit self,
+  caller: ClientId,
+  tag: Name,
+  bar: Bar,
+  voices: [Name],
+  is_lone_rest: Bool,
+) -> CallId {
   proved require voices.size > 0
 
   claim result == @last_id and (old self).call(result) is none
@@ -108,7 +134,9 @@ pub fn Calls.begin(edit self, caller: ClientId, tag: Name, bar: Bar, voices: [Na
 
   @last_id += 1
   outcomes = Outcomes(voices, :waiting)
-  @unfinished.put(@last_id, Call { id: proof_only(@last_id), caller, tag, bar, outcomes })
+  begun = Call { id: proof_only(@last_id), caller, tag, bar, outcomes, is_lone_rest }
+  @memory += begun.memory()
+  @unfinished.put(@last_id, begun)
   @last_id
 }
 
@@ -125,6 +153,8 @@ pub fn Calls.settle(edit self, edit tx: Tx, id: CallId, voice: Name, outcome: Ou
   if edit @outboxes.get_to_edit(call.caller) is some(outbox) {
     outbox.add(call)
     tx.wake_all(notify_for(call.caller))
+  } else {
+    @memory -= call.memory()
   }
 
   @finished = proof_only(@finished.with_entry(id, call))
@@ -180,7 +210,16 @@ pub fn Calls.take_finished(edit self, client: ClientId) -> Call? {
     call.caller == client and identical(call, @call(call.id)) and not call.is_waiting()
   }
 
-  @outboxes.at_to_edit(client).take_next(client)
+  taken = try @outboxes.at_to_edit(client).take_next(client)
+  @memory -= taken.memory()
+  taken
+}
+
+// Returns how many finished calls all of the clients have yet to be sent.
+pub fn Calls.answers_owed(self) -> Int {
+  var owed = 0
+  @outboxes.each((_, outbox) => { owed += outbox.size() })
+  owed
 }
 
 pub fn Calls.is_empty(self) -> Bool { @unfinished.is_empty() and @outboxes.is_empty() }

@@ -5,6 +5,7 @@ import ./calls { Call, Calls, ClientId }
 import ./fraction { Bar, Fraction }
 import ./name { Name }
 import ./outcomes { Outcome }
+import ./pack
 import ./pattern { Pattern }
 import ./refusal { Refusal }
 import ./timing { Timing }
@@ -21,6 +22,9 @@ const max_bars_ahead = 64
 // any memory, one that has more than this waiting is closed in several changes.
 const max_edits_closed_at_once = 8
 
+// About what an open voice takes, with a rest waiting.
+const memory_per_voice = 500
+
 // A pattern, and the voice that is to play it.
 pub data Part { voice: Name, pattern: Frozen<Pattern> }
 
@@ -33,6 +37,8 @@ pub type Ensemble {
   streams: Table<Name, Stream> = Table(),
   calls: Calls = Calls(),
   last_client: ClientId = 0,
+  pattern_memory: Int = 0,  // The total of the voices' `memory`.
+  most_memory: Int = 0,     // The most that the patterns and the calls have ever taken together.
 
   // New voices and rests share this, since neither is refused when the patterns' memory is full.
   silence: Frozen<Pattern> = Frozen.of(pattern.silence()),
@@ -313,9 +319,14 @@ fn Ensemble.remove(edit self, edit tx: Tx, name: Name) -> Bool {
   claim result == not @streams.has(name) and @is_closing(old self, name)
   claim @keeps_other_voices(old self, name) and @settles_only_as(old self, :closed)
 
-  withdrawn = @streams.at_to_edit(name).voice.withdraw_first(max_edits_closed_at_once)
+  edit voice = @streams.at_to_edit(name).voice
+  @pattern_memory -= voice.memory()
+  withdrawn = voice.withdraw_first(max_edits_closed_at_once)
   @calls.settle_all(edit tx, withdrawn, name, :closed)
-  if not @streams.at(name).voice.waiting.is_empty() { return false }
+  if not voice.waiting.is_empty() {
+    @pattern_memory += voice.memory()
+    return false
+  }
 
   @streams.remove(name)
   true
@@ -391,8 +402,14 @@ pub fn Ensemble.advance(edit self, edit tx: Tx, player: ClientId, name: Name) ->
   }
 
   @check_player(player, name)
-  stretch = try @streams.at_to_edit(name).voice.advance()
-  if stretch.started is some(call) { @calls.settle(edit tx, call, name, :playing) }
+  edit voice = @streams.at_to_edit(name).voice
+  outgoing = voice.playing.memory
+  stretch = try voice.advance()
+  if stretch.started is some(call) {
+    @pattern_memory -= outgoing
+    @calls.settle(edit tx, call, name, :playing)
+  }
+
   stretch
 }
 
@@ -508,7 +525,8 @@ pub fn Ensemble.set(
 
   names = parts.map(part => part.voice)
   bar = @check_switch(names, timing)
-  call = @calls.begin(caller, tag, bar, names)
+  is_lone_rest = timing is :earliest and parts is [only] and only.pattern == @silence
+  call = @calls.begin(caller, tag, bar, names, is_lone_rest)
   spec begun = @calls
   for at, part in parts {
     invariant @calls.last_id == call and @calls.continues(begun)
@@ -553,10 +571,14 @@ pub fn Ensemble.set(
 
     stored = if part.pattern == @silence { @silence } else { part.pattern }
     change = Edit { call, kind: timing.kind(), bar, pattern: stored }
-    replaced = @streams.at_to_edit(part.voice).voice.schedule(change)
+    edit voice = @streams.at_to_edit(part.voice).voice
+    held = voice.memory()
+    replaced = voice.schedule(change)
+    @pattern_memory += voice.memory() - held
     @calls.settle_all(edit tx, replaced, part.voice, :replaced)
   }
 
+  @most_memory = max(@most_memory, @memory())
   bar
 }
 
@@ -690,7 +712,10 @@ pub fn Ensemble.cancel(edit self, edit tx: Tx, name: Name, bar: Bar) {
       }
     }
 
-    @streams.at_to_edit(waiting).voice.withdraw(call)
+    edit its_voice = @streams.at_to_edit(waiting).voice
+    held = its_voice.memory()
+    its_voice.withdraw(call)
+    @pattern_memory += its_voice.memory() - held
     @calls.settle(edit tx, call, waiting, :cancelled)
   }
 }
@@ -762,4 +787,20 @@ pub fn Ensemble.take_finished_call(edit self, client: ClientId) -> Call? {
   }
 
   @calls.take_finished(client)
+}
+
+// ## Memory
+
+fn Ensemble.memory(self) -> Int { @pattern_memory + @calls.memory }
+
+// Returns whether an edit fits in room that earlier patterns and calls have given up. Even one of
+// nothing but rests needs room for a sound, so a server that's too full for one takes neither.
+pub fn Ensemble.has_freed_room_for(self, parts: [Part]) -> Bool {
+  patterns = max(parts.sum(part => part.pattern.memory), pattern.least_memory)
+  @memory() + calls.memory_for(parts.size) + patterns <= @most_memory
+}
+
+// About how much of what's kept for connections is here, in voices, rests and answers.
+pub fn Ensemble.memory_of_connections(self) -> Int {
+  @streams.size() * memory_per_voice + @calls.answers_owed() * pack.max_bytes_per_call
 }

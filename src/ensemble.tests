@@ -109,7 +109,7 @@ test "ending a voice's edits takes little memory, however wide their calls are" 
 
     // This is the most that a rest replaces. The other voices' edits are left out, to save time.
     for bar in 0..=16 {
-      call = stage.calls.begin(caller, "{bar}", bar, names)
+      call = stage.calls.begin(caller, "{bar}", bar, names, is_lone_rest: false)
       kind: voice.Kind = if bar == 0 { :cue } else { :set }
       _ = stage.streams.at_to_edit(names[0]).voice
         .schedule(Edit { call, kind, bar, pattern: stage.silence })
@@ -122,4 +122,107 @@ test "ending a voice's edits takes little memory, however wide their calls are" 
   // The next change stores those calls.
   _ = shared_state.change(Stage, (stage, _) => stage.join())
   expect sim.bytes_allocated(() => end_edits(player, names[0], ending)) < least_working_memory
+}
+
+// ## Counting memory
+
+table Seat {
+  drums
+  bass
+  keys
+}
+
+table Source | text: Str {
+  rest       | "~"
+  short      | "a"
+  long       | "a b c d e f g h"
+}
+
+type Soon = Int where 0 <= it <= 12
+
+// The player has the voices, and the guest only makes calls.
+type Step =
+  | set(Seat, Source, by_guest: Bool)
+  | set_two(Seat, Seat, Source, by_guest: Bool)
+  | cue_each_bar(Seat, Source, until: Soon)
+  | cancel(Seat, Soon)
+  | play(Seat)
+  | reopen(Seat)
+  | take_answers
+  | guest_leaves
+
+fn part_for(seat: Seat, source: Source) -> Part {
+  Part { voice: Name(seat.name), pattern: Frozen.of(notation.parse(source.text)) }
+}
+
+fn Rehearsal.take_step(edit self, edit guest: ClientId, step: Step) {
+  match step {
+    :set(seat, source, by_guest) => {
+      caller = if by_guest { guest } else { @client }
+      _ = @stage.set(edit @tx, caller, "x", :earliest, [part_for(seat, source)])
+    }
+    :set_two(first, second, source, by_guest) => {
+      caller = if by_guest { guest } else { @client }
+      parts = [part_for(first, source), part_for(second, :long)]
+      _ = @stage.set(edit @tx, caller, "x", :earliest, parts)
+    }
+    :cue_each_bar(seat, source, until) => for bar in reverse 0..=until {
+      _ = @stage.set(edit @tx, @client, "x", :at(bar), [part_for(seat, source)])
+    }
+    :cancel(seat, bar) => @stage.cancel(edit @tx, Name(seat.name), bar)
+    :play(seat) => @play(Name(seat.name), 1)
+    :reopen(seat) => {
+      while not @stage.close(edit @tx, @client, Name(seat.name)) {}
+      _ = @stage.open(@client, Name(seat.name), 0)
+    }
+    :take_answers => { _ = @finished() }
+    :guest_leaves => {
+      while not @stage.leave(edit @tx, guest) {}
+      guest = @stage.join()
+    }
+  }
+}
+
+test "all the room that edits take is counted, and comes back when they're gone" (
+  steps: List<Step>,
+) {
+  var rehearsal = Rehearsal(0, 1), guest = rehearsal.stage.join()
+  _ = rehearsal.stage.open(rehearsal.client, "keys", 2)
+  for step in steps {
+    rehearsal.take_step(edit guest, step) catch Refusal(_) {}
+    voices = rehearsal.stage.streams.keys().map(name => rehearsal.stage.streams.at(name).voice)
+    patterns = voices.flat_map(voice => voice.waiting.map(each => each.pattern) + [voice.playing])
+    expect rehearsal.stage.pattern_memory == patterns.sum(each => each.memory)
+    expect 0 <= rehearsal.stage.calls.memory
+    expect rehearsal.stage.memory() <= rehearsal.stage.most_memory
+  }
+
+  for client in [guest, rehearsal.client] {
+    while not rehearsal.stage.leave(edit rehearsal.tx, client) {}
+  }
+
+  expect rehearsal.stage.memory() == 0
+}
+
+test "a pattern's room is free once its voice is playing a rest, and only until it's used again" {
+  var rehearsal = Rehearsal(0, 0), guest = rehearsal.stage.join()
+  long = [part_for(:drums, :long)]
+  steps: List<Step> = [
+    :set(:drums, :long, false),
+    :play(:drums),
+    :set(:drums, :rest, false),
+    :take_answers,
+  ]
+  for step in steps {
+    rehearsal.take_step(edit guest, step)
+    for source in Source.all {
+      expect not rehearsal.stage.has_freed_room_for([part_for(:drums, source)])
+    }
+  }
+
+  rehearsal.play("drums", 1)
+  expect rehearsal.stage.has_freed_room_for(long)
+  expect not rehearsal.stage.has_freed_room_for(long + [part_for(:bass, :short)])
+  rehearsal.take_step(edit guest, :set(:bass, :long, false))
+  expect not rehearsal.stage.has_freed_room_for([part_for(:drums, :short)])
 }

@@ -9,6 +9,7 @@ pub type Outbox {
   wide_calls: Table<Int, Call> = Table(),  // These name several voices, so no pack can hold them.
   next_to_add: Size = 0,
   next_to_take: Size = 0,
+  pub readonly memory: Int = 0,  // The total of `Call.memory` for the calls that are here.
 
   // Every call that has been added, including those that have since been taken.
   pub readonly added: ProofOnly<List<Call>> = proof_only([]),
@@ -44,6 +45,8 @@ pub fn Outbox.visit(edit self, edit visitor: Visitor) {
   @wide_calls.visit(edit visitor)
 }
 
+pub fn Outbox.size(self) -> Int { @next_to_add - @next_to_take }
+
 pub fn Outbox.is_empty(self) -> Bool {
   claim result == (@taken() == @added.size)
 
@@ -56,6 +59,7 @@ pub fn Outbox.add(edit self, call: Call) {
   is_packed = @packs.get_or_insert(@next_to_add / max_calls, Pack()).add(call)
   if not is_packed { @wide_calls.put(@next_to_add, call) }
   @next_to_add += 1
+  @memory += call.memory()
   @added = proof_only(@added + [call])
 }
 
@@ -74,6 +78,7 @@ pub fn Outbox.take_next(edit self, caller: ClientId) -> Call? {
     @packs.at(next / max_calls).call_at(next % max_calls, caller) else copy @wide_calls.at(next)
   @wide_calls.remove(next)
   @next_to_take += 1
+  @memory -= call.memory()
   if @next_to_take % max_calls == 0 { @packs.remove(next / max_calls) }
   call
 }

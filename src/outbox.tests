@@ -6,7 +6,14 @@ import ./protocol { finished_line }
 const caller = 7
 
 fn call_for(tag: Name, bar: Bar, voices: [Name], outcome: Outcome) -> Call {
-  Call { id: proof_only(0), caller, tag, bar, outcomes: Outcomes(voices, outcome) }
+  Call {
+    id: proof_only(0),
+    caller,
+    tag,
+    bar,
+    outcomes: Outcomes(voices, outcome),
+    is_lone_rest: false,
+  }
 }
 
 fn Outbox.take_line(edit self) -> Text? { finished_line(try @take_next(caller)) }

@@ -59,6 +59,13 @@ pub fn Outcomes.has(self, outcome: Outcome) -> Bool {
   }
 }
 
+pub fn Outcomes.size(self) -> Size {
+  match self {
+    :one(_, _) => 1
+    :several(them) => them.outcomes.size
+  }
+}
+
 // Returns each voice with its outcome.
 pub fn Outcomes.list(self) -> List<(Name, Outcome)> {
   claim every (voice, outcome) in result { @get(voice) == outcome }

@@ -1,6 +1,6 @@
 // A run of one client's finished calls, stored tightly. A rest is accepted however full the server
 // is, so a client that isn't reading can be owed an answer for every voice. As Calls those would
-// take twice the memory that's kept for its connection. Here each takes 76 bytes at most.
+// take twice the memory that's kept for its connection.
 import ./calls { Call, ClientId }
 import ./fraction { Bar }
 import ./name { Name }
@@ -9,6 +9,9 @@ import ./outcomes { Outcome }
 // A change copies the pack that it adds to, which this keeps to about 5 KB.
 pub const max_calls = 64
 
+// That's with the longest tag and name.
+pub const max_bytes_per_call = 76
+
 // A call's tag and the name of its voice are next to each other in the pack's `names`. A call for
 // several voices only has its place kept, with no names and no outcome.
 data Brief {
@@ -16,6 +19,7 @@ data Brief {
   voice_at: u16 = 0,
   end: u16 = 0,
   outcome: Outcome? = none,
+  is_lone_rest: Bool = false,
   bar: u32 = 0,
 }
 
@@ -37,6 +41,7 @@ spec fn Brief.describes(self, call: Call, names: [u8]) -> Bool {
   @tag_at <= @voice_at <= @end <= names.size
     and names[@tag_at..@voice_at] == call.tag.bytes
     and @bar == call.bar
+    and @is_lone_rest == call.is_lone_rest
     and call.outcomes is :one(voice, outcome)
     and names[@voice_at..@end] == voice.bytes
     and @outcome == outcome
@@ -64,7 +69,15 @@ pub fn Pack.add(edit self, call: Call) -> Bool {
   @names.add(call.tag)
   voice_at = u16(@names.size)
   @names.add(voice)
-  @briefs.push(Brief { tag_at, voice_at, end: u16(@names.size), outcome, bar: u32(call.bar) })
+  @briefs.push(Brief {
+    tag_at,
+    voice_at,
+    end: u16(@names.size),
+    outcome,
+    is_lone_rest: call.is_lone_rest,
+    bar: u32(call.bar),
+  })
+
   true
 }
 
@@ -83,5 +96,6 @@ pub fn Pack.call_at(self, at: Size, caller: ClientId) -> Call? {
     tag: Name(@names[brief.tag_at..brief.voice_at]),
     bar: Bar(brief.bar),
     outcomes: :one(Name(@names[brief.voice_at..brief.end]), outcome),
+    is_lone_rest: brief.is_lone_rest,
   }
 }

@@ -30,7 +30,11 @@ pub data Beats { count: Int, slots: Count, rotation: Int }
 // A tree that's known to be within the limits, in every bar, and the text that it was read from.
 // The text is shared by itself, so that a client who is slow to read it doesn't keep the tree
 // alive.
-pub type Pattern { root: Node, pub readonly source: Frozen<Text> }
+pub type Pattern {
+  root: Node,
+  pub readonly source: Frozen<Text>,
+  pub readonly memory: Int,  // About how many bytes it takes. It's 0 for `~`, which is shared.
+}
   claim parts_of(@root) <= fraction.max_denominator and steps_of(@root) <= max_steps
 
 pub data Note { start: Fraction, length: Fraction, sound: Text }
@@ -39,10 +43,28 @@ pub type Excess = too_many_steps | too_fine
 
 pub fn Pattern.new(take root: Node, source: Str) -> Pattern fails Excess {
   _ = measure(root)
-  Pattern { root, source: Frozen.of(copy source) }
+  memory = if source == "~" { 0 } else { (96 + memory_of(root) + source.size).round_up(64) }
+  Pattern { root, source: Frozen.of(copy source), memory }
 }
 
-pub fn silence() -> Pattern { Pattern { root: :rest, source: Frozen.of(copy "~") } }
+pub fn silence() -> Pattern {
+  Pattern { root: :rest, source: Frozen.of(copy "~"), memory: 0 }
+}
+
+// ## Memory
+
+// What a pattern of one short sound takes, in bytes.
+pub const least_memory = 192
+
+// These sizes were measured on the built server. A pattern's total is within about a fifth.
+fn memory_of(node: Node) -> Int {
+  32 + match node {
+    :rest => 0
+    :sound(sound) => sound.size.round_up(16)
+    :sequence(nodes) | :alternation(nodes) | :layers(nodes) => nodes.sum(each => memory_of(each))
+    :repeat(inner, _) | :spread(inner, _) => memory_of(inner)
+  }
+}
 
 // ## Limits
 

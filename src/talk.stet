@@ -29,6 +29,9 @@ const memory_per_connection = 512 << 10
 // to switch or cancel a great many voices.
 const working_memory = 4 << 20
 
+// Freed room that's used again may not fit its gaps, and can then take this much of the above.
+const waste_per_connection = 48 << 10
+
 // The listener would give its half of the memory to as many connections as fit. This leaves some of
 // it for their work, since a task that needs much is stopped once memory is three quarters full.
 pub fn options() -> listener.Options {
@@ -251,14 +254,14 @@ fn run(edit connection: listener.Connection, client: ClientId, tag: Name, comman
       connection.send("{tag} OK {dropped}\n")
     }
     :set(parts, is_lone_rest) => {
-      if not is_lone_rest and not has_memory_for_patterns() { fail Refusal.out_of_memory }
+      if not is_lone_rest and not has_memory_for_patterns(parts) { fail Refusal.out_of_memory }
       bar = switch_voices(client, tag, :earliest, parts)
 
       // The call finishes later. Meanwhile this client may be the one that has to grant credit.
       connection.send("{tag} WAIT {bar}\n")
     }
     :cue(timing, parts) => {
-      if not has_memory_for_patterns() {
+      if not has_memory_for_patterns(parts) {
         // A mistake in the cue is reported ahead of a full memory.
         names = parts.map(part => part.voice)
         _ = shared_state.read(Stage, stage => stage.check_switch(names, timing))
@@ -285,9 +288,16 @@ fn show(edit connection: listener.Connection, tag: Name, voice: Name) {
 
 // Patterns mustn't take the memory that's kept for connections and their work, since playing and
 // closing a voice can't be refused.
-fn has_memory_for_patterns() -> Bool {
+fn has_memory_for_patterns(parts: [Part]) -> Bool {
   connections = options().effective_max_connections()
-  config.has_memory_for_growth(connections * memory_per_connection + working_memory)
+  kept = connections * memory_per_connection + working_memory
+  if config.has_memory_for_growth(kept) { return true }
+
+  // The runtime's measure hardly falls when a pattern is freed from among others, so the ensemble
+  // counts that room itself. The measure still limits what the gaps between patterns can waste.
+  if not shared_state.read(Stage, stage => stage.has_freed_room_for(parts)) { return false }
+  in_use = shared_state.read(Stage, stage => stage.memory_of_connections())
+  config.has_memory_for_growth(kept - in_use - connections * waste_per_connection)
 }
 
 // A change copies every call whose edit it replaces, which can take more memory than a connection

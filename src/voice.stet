@@ -171,6 +171,11 @@ pub fn Voice.next_bar(self) -> Bar {
   @sent.ceiling()
 }
 
+// About how many bytes the patterns that it's playing and waiting for take.
+pub fn Voice.memory(self) -> Int {
+  @playing.memory + @waiting.sum(change => change.pattern.memory)
+}
+
 // What a voice is playing and has still to play, with each pattern as it was typed.
 pub data Plan { playing: Frozen<Text>, queued: List<Queued>, sent: Fraction }
 

@@ -2,7 +2,7 @@
 import net
 import tasks
 import ./harness { Client, with_server }
-import ./load { Band, expect_connected, open_late_voice }
+import ./load { Band, expect_connected, no_room, open_late_voice }
 
 const voices_per_player = 256
 
@@ -102,6 +102,36 @@ fn check_among_stalled_players(port: net.Port) {
   expect_connected(edit band.performer, band.players)
 }
 
+// Each size of pattern leaves gaps that are too small for the next. Those mustn't add up to the
+// memory that players need.
+fn check_gaps(port: net.Port) {
+  var band = Band(port, open_late_voice(port))
+  var unused = band.names.flat_map(name => List.filled_by(16, bar => (copy name, bar + 1)))
+  for steps in [4, 10, 25, 60, 150, 400, 1000, 4000] {
+    var cued = List<(Text, Int)>()
+    while unused.pop() is some((name, bar)) {
+      reply = band.performer.ask("1 CUE {bar} {name} = {"a ".repeat(steps)}")
+      if reply == "1 {no_room}" { break }
+      if reply != "1 WAIT {bar}" { panic("got {reply}") }
+      cued.push((name, bar))
+    }
+
+    for n, (name, bar) in cued {
+      if n % 8 == 0 { continue }
+      band.performer.expect_reply("2 CANCEL {name} {bar}", [
+        "2 OK",
+        "1 MISSED {bar} {name}=cancelled",
+      ])
+      unused.push((name, bar))
+    }
+  }
+
+  var player = band.players.remove(0)
+  band.fill_and_stall(copy band.names)
+  player.play_bar()
+  expect_connected(edit band.performer, band.players)
+}
+
 fn main() {
   for (step, count) in [
     ("bd ", 40),
@@ -116,6 +146,7 @@ fn main() {
   }
 
   with_server("32M", port => check_among_stalled_players(port))
+  with_server("28M", port => check_gaps(port))
 
   // A fresh server has to hold nine tenths of 549, 1,114 and 2,257.
   sizes: List<(Setting, Int)> = [("64M", 495), ("128M", 1003), ("256M", 2032)]
