@@ -1,8 +1,8 @@
 # Notes
 
 ## Open questions about the spec
-- What should CLEAR do with a call that also names other voices? The ticket doesn't say, and dropping only this voice's edit would let a cancelled call be heard in the others, against rule 12. So CLEAR does what a CANCEL of each edit would: it withdraws the whole call, in every voice.
-- And if another voice has already played that call? The ticket has CLEAR drop every edit, but rule 12 forbids cancelling this one. So that CLEAR gets `ERR late` and drops nothing. To have it work there too, rule 12 would have to give way, or the dropped edit would have to say something other than `cancelled`.
+- Should rule 17 hold for patterns of any size, whatever that costs? The gaps that thousands of small patterns leave can be too small for larger ones, which then need new memory. Rules 10 and 16 need that memory too, so gaps may waste about a twentieth of the server's, and past that an edit is refused until more is freed. To lift that, patterns would have to be stored in blocks of one size.
+- Is a link lost if only the packets to the player are? Rule 15 takes it so, and holds as soon as the player is owed a reply or falls silent. But one that keeps getting new blank lines through looks alive, and may keep its voices for longer.
 
 ## Rules that must always hold
 1. Note times are exact, and I get the same notes however I divide my credit: none is lost, doubled or moved.
@@ -17,7 +17,7 @@
 10. Silencing voices on a full server, however many and however often, disconnects nobody and changes no other voice's notes.
 11. My cue starts at exactly the bar that I was told. Only a newer edit for that bar, a CANCEL, a CLEAR of one of its voices or the voice's closing takes it away.
 12. A call that was cancelled is never heard in any voice.
-13. Unless somebody edits or closes it, a voice plays just what SHOW said, from the bars that it gave.
+13. Unless somebody edits or closes it, or withdraws a call that it waits for, a voice plays just what SHOW said, from the bars that it gave.
 14. Once CLEAR has answered `OK`, the voice keeps the pattern that it's playing until somebody edits it again.
 15. If my player loses its link, I can open its voices again within 150 seconds.
 16. Closing one voice never costs me my connection or another voice, however full the server is.
