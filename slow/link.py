@@ -115,6 +115,15 @@ def lost_and_still_sending(port, text):
     return expect_drums_freed(port, player)
 
 
+# These calls take minutes to work through, and their replies are too short to fill a buffer.
+def lost_with_silent_credit_to_spend(port):
+    player = drummer(port)
+    player.call("4 SET drums = ~(4999,9999)", "4 WAIT 1")
+    player.send("\n".join(["5 CREDIT drums 1024"] * 5000))
+    player.lose_link()
+    return expect_drums_freed(port, player)
+
+
 # The link may go at any point between two of the server's checks on a silent player.
 def back_after_20_s(port, silent_for, line):
     player = drummer(port)
@@ -170,6 +179,7 @@ CASES = [
     (lost_with_nothing_owed,),
     *[(lost_with_an_answer_owed, due_after) for due_after in range(0, 140, 7)],
     *[(lost_behind_with_reading, bars) for bars in (1, 8, 12, 16, 24, 32, 64, 1024)],
+    (lost_with_silent_credit_to_spend,),
     *[(lost_and_still_sending, text) for text in ("7 CREDIT drums 1\n", "\n", "x")],
     *[
         (back_after_20_s, silent_for, line)
