@@ -36,6 +36,12 @@ pub fn Link.note_line(edit self, line: Str) {
   )
 }
 
+// Call this after each line, with how long that took to answer. A client's task can work for
+// minutes without using its socket, if it has a backlog of slow calls with short replies.
+pub fn Link.is_found_lost(self, work: Duration) -> Bool {
+  work > 2ms and Net.peek(@socket) is :broken
+}
+
 fn set(socket: net.ConnId, option: SocketOption, value: OptionValue) {
   if Sockets.set_option(socket, option, value) is :failed(why) {
     Log.line("a lost link may go unnoticed, since {option.name} couldn't be set: {why.name}")

@@ -85,7 +85,9 @@ pub fn handle_connection(edit connection: listener.Connection) {
 
     text = line?.utf8_lossy() else continue
     its_link.note_line(text)
+    began = Clock.monotonic()
     answer(edit connection, client.id, text)
+    if its_link.is_found_lost(Clock.monotonic() - began) { fail listener.EndReason.closed }
   }
 }
 
