@@ -1,5 +1,5 @@
 // Runs the checks of test/wide.stet on servers of every even size from 26M to 64M, which takes
-// about six minutes.
+// about eight minutes.
 //
 //     stet build && PROGRAM=$PWD/tmp/main PORT=7421 stet run slow/wide.stet
 import system
