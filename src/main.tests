@@ -1,286 +1,35 @@
-// These tests run the real main on a simulated network and clock, so a wait takes no time and a
-// race can be repeated.
+// The helpers for the tests in scenes/. Those run the real main on a simulated network and clock,
+// so a wait takes no time and a race can be repeated.
 import sockets { SocketOption }
 import tasks
 import server/scenarios { checkpoint, close, send_sigterm, wait, write_bytes }
 import ./model { Action, Client, Instrument, Model }
 
-fn with_server(scenario: fn()) {
+pub fn with_server(scenario: fn()) {
   scenarios.run(main, settings: ["--listen", "127.0.0.1:8090"], scenario)
 }
 
-fn lines_of(bytes: [u8]) -> List<Text> { bytes.utf8_lossy().lines().map(line => copy line) }
+pub fn lines_of(bytes: [u8]) -> List<Text> { bytes.utf8_lossy().lines().map(line => copy line) }
 
 // Sends a line on the named connection, which stays open, and returns the lines that arrive within
 // a second.
-fn send(connection: Str, line: Str) -> List<Text> {
+pub fn send(connection: Str, line: Str) -> List<Text> {
   lines_of(write_bytes(connection, "{line}\n", 1s).bytes())
 }
 
-fn receive(connection: Str) -> List<Text> { lines_of(write_bytes(connection, "", 1s).bytes()) }
+pub fn receive(connection: Str) -> List<Text> { lines_of(write_bytes(connection, "", 1s).bytes()) }
 
-// ## Streams
-
-test "a voice has one player, until that closes it or disconnects" with scenarios {
-  with_server(() => {
-    expect send("ann", "1 OPEN drums") == ["1 OK 0"]
-    expect send("bo", "1 OPEN drums") == ["1 ERR already-open drums has a player"]
-    expect send("bo", "2 CLOSE drums") == ["2 ERR not-yours drums belongs to another player"]
-    expect send("ann", "2 CLOSE drums") == ["2 OK"]
-    expect send("ann", "3 CLOSE drums") == ["3 ERR not-open drums has no player"]
-
-    expect send("bo", "3 OPEN drums") == ["3 OK 0"]
-    close("bo")
-    wait(1s)
-    expect send("ann", "4 OPEN drums") == ["4 OK 0"]
+// Returns the sounds in a reply's NOTE lines.
+pub fn sounds_in(lines: [Text]) -> List<Text> {
+  lines.filter_map(line => match line.words().list() {
+    [_, "NOTE", _, _, _, sound] => copy sound
+    else => none
   })
 }
-
-test "of the players that open a voice at once, one gets it" with scenarios {
-  with_server(() => {
-    replies = simulate(only: [], () => tasks.map_index(3, i => send("player-{i}", "1 OPEN drums")))
-    expect replies.count(reply => reply == ["1 OK 0"]) == 1
-    expect replies.count(reply => reply == ["1 ERR already-open drums has a player"]) == 2
-  })
-}
-
-test "credit adds up exactly, and only the voice's player can grant it" with scenarios {
-  with_server(() => {
-    expect send("ann", "1 OPEN drums") == ["1 OK 0"]
-    expect send("ann", "2 CREDIT drums 1/3") == ["2 OK 1/3"]
-    expect send("bo", "1 CREDIT drums 1") == ["1 ERR not-yours drums belongs to another player"]
-    expect send("ann", "3 CREDIT drums 14/12") == ["3 OK 3/2"]
-    expect send("ann", "4 CREDIT drums 0") == ["4 OK 3/2"]
-  })
-}
-
-test "credit that's refused doesn't move the stream" with scenarios {
-  with_server(() => {
-    expect send("ann", "1 OPEN drums\n2 CREDIT drums 1/2") == ["1 OK 0", "2 OK 1/2"]
-    expect send("ann", "3 CREDIT drums -1")
-      == ["3 ERR syntax expected CREDIT voice bars, such as 1/4"]
-    expect send("ann", "4 CREDIT drums 1025") == ["4 ERR limit that's too much credit for one call"]
-    expect send("ann", "5 CREDIT drums 1/999999937")
-      == ["5 ERR limit the stream would end up too late, or at too fine a fraction"]
-    expect send("ann", "6 CREDIT drums 1024") == ["6 OK 2049/2"]
-  })
-}
-
-test "a new voice joins the others at their next bar, unless its player chooses" with scenarios {
-  with_server(() => {
-    expect send("ann", "1 OPEN drums 8\n2 CREDIT drums 1/2") == ["1 OK 8", "2 OK 17/2"]
-    expect send("bo", "1 OPEN bass") == ["1 OK 9"]
-    expect send("bo", "2 OPEN keys 0") == ["2 OK 0"]
-  })
-}
-
-// The drums stand in the middle of bar 127, so the default bar is 128.
-fn with_drums_under_way(scenario: fn()) {
-  with_server(() => {
-    expect send("ann", "1 OPEN drums\n2 CREDIT drums 255/2") == ["1 OK 0", "2 OK 255/2"]
-    scenario()
-  })
-}
-
-const too_far = "ERR limit the latest bar that a voice can open at is"
-
-test "a mistyped bar is refused, and holds nobody up" with scenarios {
-  with_drums_under_way(() => {
-    expect send("bo", "1 OPEN keys 1280") == ["1 {too_far} 192"]
-    expect send("bo", "2 CREDIT keys 1") == ["2 ERR not-open keys has no player"]
-    expect send("bo", "3 OPEN bass") == ["3 OK 128"]
-    expect send("bo", "4 SET drums = bd; bass = c2") == ["4 WAIT 128"]
-  })
-}
-
-test "a voice can open up to 64 bars past the default bar, which credit can move further"
-    with scenarios {
-  with_drums_under_way(() => {
-    expect send("bo", "1 OPEN keys 193") == ["1 {too_far} 192"]
-    expect send("bo", "2 OPEN keys 192") == ["2 OK 192"]
-    expect send("bo", "3 OPEN pad 3") == ["3 OK 3"]
-    expect send("bo", "4 OPEN lead 257") == ["4 {too_far} 256"]
-    expect send("bo", "5 OPEN lead 256") == ["5 OK 256"]
-    expect send("bo", "6 CREDIT lead 1024\n7 OPEN bass 1344") == ["6 OK 1280", "7 OK 1344"]
-  })
-}
-
-test "an OPEN that's too far ahead is refused for any other fault first" with scenarios {
-  with_drums_under_way(() => {
-    expect send("bo", "1 OPEN drums 1280") == ["1 ERR already-open drums has a player"]
-    expect send("bo", "2 OPEN keys 1000000001") == ["2 ERR syntax expected OPEN voice [bar]"]
-    _ = send("bo", List.filled_by(256, v => "3 OPEN v{v}").join("\n"))
-    expect send("bo", "4 OPEN keys 1280") == ["4 ERR limit too many voices are open"]
-  })
-}
-
-test "with no voice open, any bar is accepted" with scenarios {
-  with_server(() => {
-    expect send("ann", "1 OPEN drums 5000") == ["1 OK 5000"]
-    expect send("ann", "2 OPEN bass 5065") == ["2 {too_far} 5064"]
-    expect send("ann", "3 CLOSE drums") == ["3 OK"]
-    expect send("ann", "4 OPEN bass 999999999") == ["4 OK 999999999"]
-    expect send("ann", "5 OPEN keys 1000000000") == ["5 OK 1000000000"]
-  })
-}
-
-test "of the voices that are opened at once, each is measured from those before it" with scenarios {
-  with_drums_under_way(() => {
-    replies = simulate(only: [], () => {
-      tasks.map([192, 256], bar => send("player-{bar}", "1 OPEN v{bar} {bar}"))
-    })
-
-    expect replies[0] == ["1 OK 192"]
-    lines = replies[1] + send("ann", "3 OPEN bass")
-    expect lines == ["1 OK 256", "3 OK 256"] or lines == ["1 {too_far} 192", "3 OK 192"]
-  })
-}
-
-test "a bar that's sent in several batches has each of its notes once, in order" with scenarios {
-  beats = each(1000, 3000, 4999)
-  with_server(() => {
-    _ = send("ann", "1 OPEN drums\n2 SET drums = <a b c>*{beats}")
-    lines = send("ann", "3 CREDIT drums 1/3\n3 CREDIT drums 5/3")
-    expect sounds_in(lines) == List<Text>.filled_by(2 * beats, i => ["a", "b", "c"][i % 3])
-  })
-}
-
-// ## Edits
-
-test "an edit waits for the next bar, and its call finishes when that bar is sent" with scenarios {
-  with_server(() => {
-    expect send("player", "1 OPEN drums") == ["1 OK 0"]
-    expect send("ann", "a SET drums = bd [sn hh]") == ["a WAIT 0"]
-    expect send("player", "2 CREDIT drums 1/2") == ["2 NOTE drums 0 1/2 bd", "2 OK 1/2"]
-    expect receive("ann") == ["a OK 0"]
-
-    expect send("ann", "b SET drums = cp*3") == ["b WAIT 1"]
-    expect send("player", "3 CREDIT drums 1/2")
-      == ["3 NOTE drums 1/2 1/4 sn", "3 NOTE drums 3/4 1/4 hh", "3 OK 1"]
-    wait(1h)
-    expect receive("ann") == []
-    expect send("player", "4 CREDIT drums 1/8") == ["4 NOTE drums 1 1/3 cp", "4 OK 9/8"]
-    expect receive("ann") == ["b OK 1"]
-  })
-}
-
-test "one client can edit voices and then grant the credit that they're waiting for"
-    with scenarios {
-  with_server(() => {
-    _ = send("ann", "1 OPEN drums\n2 OPEN bass\n3 CREDIT drums 3/2")
-    expect send("ann", "4 SET drums = bd; bass = <c2 e2 g2>") == ["4 WAIT 2"]
-    expect send("ann", "5 CREDIT drums 1") == ["5 NOTE drums 2 1 bd", "5 OK 5/2"]
-    expect send("ann", "6 CREDIT bass 4")
-      == ["6 NOTE bass 2 1 g2", "4 OK 2", "6 NOTE bass 3 1 c2", "6 OK 4"]
-  })
-}
-
-test "an edit with a mistake anywhere in it changes no voice" with scenarios {
-  usage = "syntax expected SET voice = pattern, with a semicolon before each further voice"
-  (rest, refusal) = each(
-    ("bass = c2 [e2", "pattern bass 7 expected ]"),
-    ("bass =", "pattern bass 1 expected a sound, a rest or a group"),
-    ("bass = c2*9999*2", "pattern bass 1 a bar can have 10000 steps at most"),
-    ("bass = {"c2 ".repeat(3000)}", "limit the line is too long"),
-    ("bass c2", usage),
-    ("", usage),
-    ("base = c2", "not-open base has no player"),
-    ("drums = hh", "syntax drums is named twice"),
-  )
-  with_server(() => {
-    _ = send("ann", "1 OPEN drums\n2 OPEN bass\n3 SET drums = bd\n4 CREDIT drums 1")
-    expect send("ann", "5 SET bass = g2") == ["5 WAIT 0"]
-    expect send("ann", "6 SET drums = sn; {rest}") == ["6 ERR {refusal}"]
-    expect send("ann", "7 CREDIT drums 1") == ["7 NOTE drums 1 1 bd", "7 OK 2"]
-    expect send("ann", "8 CREDIT bass 1") == ["8 NOTE bass 0 1 g2", "5 OK 0", "8 OK 1"]
-  })
-}
-
-test "a slip with a colon is refused, and the previous pattern plays on" with scenarios {
-  with_server(() => {
-    _ = send("ann", "1 OPEN drums\n2 SET drums = bd sn\n3 CREDIT drums 1")
-    for (request, column) in [
-      ("SET drums = [bd sn]:3", 8),
-      ("SET drums = bd(3,8):2", 8),
-      ("SET drums = bd:<1 2>", 1),
-      ("SET drums = bd :3", 4),
-      ("CUE 1 drums = hh sn:", 4),
-    ] {
-      expect send("ann", "x {request}")
-        == ["x ERR pattern drums {column} a sound can't begin or end with a colon"]
-    }
-
-    expect send("ann", "4 CREDIT drums 1")
-      == ["4 NOTE drums 1 1/2 bd", "4 NOTE drums 3/2 1/2 sn", "4 OK 2"]
-  })
-}
-
-test "a sound can have colons inside it, and needs no space before a bracket" with scenarios {
-  with_server(() => {
-    expect send("ann", "1 OPEN drums\n2 SET drums = bd:3[sn:1 a:b:c]~") == ["1 OK 0", "2 WAIT 0"]
-    expect send("ann", "3 CREDIT drums 1") == [
-      "3 NOTE drums 0 1/3 bd:3",
-      "3 NOTE drums 1/3 1/6 sn:1",
-      "3 NOTE drums 1/2 1/6 a:b:c",
-      "2 OK 0",
-      "3 OK 1",
-    ]
-  })
-}
-
-test "an edit that one voice has no room for changes none of the others" with scenarios {
-  with_server(() => {
-    _ = send("player", "1 OPEN fast\n2 OPEN stalled")
-    for bar in 0..16 {
-      expect send("ann", "{bar} SET fast = old; stalled = old") == ["{bar} WAIT {bar}"]
-      _ = send("player", "4 CREDIT fast 1")
-    }
-
-    expect send("ann", "x SET fast = new; stalled = new")
-      == ["x ERR limit too many edits are waiting for one voice"]
-    expect send("player", "5 CREDIT fast 1") == ["5 NOTE fast 16 1 old", "5 OK 17"]
-  })
-}
-
-test "a voice that has no room for another edit can still be silenced" with scenarios {
-  with_server(() => {
-    _ = send("player", "1 OPEN fast\n2 OPEN stalled")
-    for bar in 0..16 {
-      expect send("ann", "{bar} SET fast = old; stalled = old") == ["{bar} WAIT {bar}"]
-      _ = send("player", "3 CREDIT fast 1")
-    }
-
-    expect send("bo", "1 SET stalled = ~") == ["1 WAIT 0"]
-    expect receive("ann")
-      == List<Text>.filled_by(16, bar => "{bar} MISSED {bar} fast=playing stalled=replaced")
-    expect send("player", "4 CREDIT stalled 17") == ["4 OK 17"]
-    expect send("player", "5 CREDIT fast 1") == ["5 NOTE fast 16 1 old", "5 OK 17"]
-  })
-}
-
-test "a performer is told if an edit never plays, and can leave without undoing one"
-    with scenarios {
-  with_server(() => {
-    _ = send("player", "1 OPEN drums\n2 OPEN bass")
-    expect send("ann", "1 SET drums = bd") == ["1 WAIT 0"]
-    expect send("bo", "1 SET drums = sn") == ["1 WAIT 0"]
-    expect receive("ann") == ["1 MISSED 0 drums=replaced"]
-    close("bo")
-    wait(1s)
-    expect send("player", "3 CREDIT drums 1") == ["3 NOTE drums 0 1 sn", "3 OK 1"]
-
-    expect send("ann", "2 SET drums = hh; bass = c2") == ["2 WAIT 1"]
-    expect send("player", "4 CREDIT drums 1") == ["4 NOTE drums 1 1 hh", "4 OK 2"]
-    close("player")
-    expect receive("ann") == ["2 MISSED 1 drums=playing bass=closed"]
-  })
-}
-
-// ## Cues
 
 // The drums play `bd` and stand at 11/2, and the bass plays `c2` and stands at 5. So the earliest
 // bar is 6 for the drums, and 5 for the bass alone.
-fn with_concert(scenario: fn()) {
+pub fn with_concert(scenario: fn()) {
   with_server(() => {
     expect send("player", "0 OPEN drums 0\n0 OPEN bass 0") == ["0 OK 0", "0 OK 0"]
     expect send("ann", "0 SET drums = bd; bass = c2") == ["0 WAIT 0"]
@@ -289,6 +38,8 @@ fn with_concert(scenario: fn()) {
     scenario()
   })
 }
+
+// ## Cues
 
 test "a tweak, a fill and a drop each play at their own bar" with scenarios {
   with_concert(() => {
@@ -628,14 +379,6 @@ test "a CLEAR and then a rest stop a voice for good" with scenarios {
 }
 
 // ## Several clients at once
-
-// Returns the sounds in a reply's NOTE lines.
-fn sounds_in(lines: [Text]) -> List<Text> {
-  lines.filter_map(line => match line.words().list() {
-    [_, "NOTE", _, _, _, sound] => copy sound
-    else => none
-  })
-}
 
 test "voices switch at the bar that the caller is told, whatever is granted meanwhile"
     with scenarios {
