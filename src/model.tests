@@ -1,5 +1,5 @@
-// A plain model of the server, for main.tests. It calls none of the real code. It counts time in
-// twelfths of a bar, and keeps every edit for ever, unless it's taken away while it waits.
+// A plain model of the server, for scenes/sessions.tests. It calls none of the real code. It counts
+// time in twelfths of a bar, and keeps every edit for ever, unless it's taken away while it waits.
 
 pub table Client {
   ann
