@@ -45,6 +45,17 @@ pub fn Client.expect_reply(edit self, line: Str, reply: [Str]) {
   for expected in reply { @expect_line(expected) }
 }
 
+// Closes the sending side, once all that has been sent is on its way.
+pub fn Client.stop_sending(edit self) {
+  @connection.flush()
+  Net.shutdown(@socket)
+}
+
+pub fn Client.expect_end(edit self) {
+  line = @connection.read_line(4 * max_line_size) catch :closed { return }
+  panic("expected the connection to end, but got {line.utf8_lossy()}")
+}
+
 // Returns the first line of the reply.
 pub fn Client.ask(edit self, line: Str) -> Text {
   @send(line)

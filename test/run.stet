@@ -1,4 +1,4 @@
-// Checks the built server at the largest sizes that it allows.
+// Checks the built server at the largest sizes that it allows, and in what only real sockets show.
 import net
 import tasks
 import ./harness { Client, max_line_size, with_server }
@@ -80,9 +80,24 @@ fn check_busy_player(port: net.Port) {
   for credit in 1..=256 { _ = player.read_to("2 OK {credit * 1024}") }
 }
 
+// A client that closes its sending side gets its replies, and then has disconnected. A scene can't
+// close just one side.
+fn check_half_closing(port: net.Port) {
+  var client = Client(port), other = Client(port)
+  client.send("1 OPEN drums\n2 SET drums = bd\n3 CREDIT drums 1\n4 SET drums = sn")
+  client.stop_sending()
+  for line in ["1 OK 0", "2 WAIT 0", "3 NOTE drums 0 1 bd", "2 OK 0", "3 OK 1", "4 WAIT 1"] {
+    client.expect_line(line)
+  }
+
+  client.expect_end()
+  other.call("1 OPEN drums", "1 OK 0")
+}
+
 fn main() {
   with_server(port => check_largest_patterns(port))
   with_server(port => check_most_voices(port))
   with_server("64M", port => check_most_connections(port, 56))
   with_server(port => check_busy_player(port))
+  with_server(port => check_half_closing(port))
 }

@@ -1,6 +1,6 @@
 // CLEAR.
 import server/scenarios
-import ../main { receive, send, sounds_in, with_concert }
+import ../main { receive, send, sounds_in, with_concert, with_server }
 
 test "CLEAR drops a voice's SETs and cues, and it carries on as it was" with scenarios {
   with_concert(() => {
@@ -81,6 +81,17 @@ test "a call that's cleared from one voice is heard in none" with scenarios {
     expect send("ann", "3 CLEAR drums") == ["3 OK 1", "1 MISSED 7 drums=cancelled bass=cancelled"]
     expect sounds_in(send("player", "4 CREDIT drums 7/2")) == ["bd", "bd", "bd"]
     expect sounds_in(send("player", "5 CREDIT bass 4")) == ["c2", "c2", "c2", "b"]
+  })
+}
+
+test "that's so even where it's another voice's rest" with scenarios {
+  with_server(() => {
+    expect send("ann", "0 OPEN drums 0\n0 OPEN bass 0") == ["0 OK 0", "0 OK 0"]
+    expect send("ann", "1 CUE 1 bass = ~; drums = sn") == ["1 WAIT 1"]
+    expect send("ann", "2 SET bass = c2") == ["2 WAIT 0"]
+    expect send("ann", "3 CLEAR drums") == ["3 OK 1", "1 MISSED 1 bass=cancelled drums=cancelled"]
+    expect send("ann", "4 CREDIT bass 2")
+      == ["4 NOTE bass 0 1 c2", "2 OK 0", "4 NOTE bass 1 1 c2", "4 OK 2"]
   })
 }
 

@@ -11,6 +11,36 @@ test "a client that doesn't begin with a command is disconnected" with scenarios
   })
 }
 
+test "so is one whose first line is blank or too long" with scenarios {
+  (line, answer) = each(
+    ("", "* ERR syntax expected a tag and a command, as in: 1 OPEN drums"),
+    ("{"x".repeat(9000)}", "* BYE the first line is too long"),
+  )
+  with_server(() => {
+    reply = write_bytes("ann", "{line}\n", 1s)
+    expect lines_of(reply.bytes()) == [answer]
+    expect reply.is_closed()
+  })
+}
+
+test "a first command with a mistake in it keeps the connection" with scenarios {
+  with_server(() => {
+    reply = write_bytes("ann", "1 OPEN\n", 1s)
+    expect reply.bytes() == "1 ERR syntax expected OPEN voice [bar]\n"
+    expect not reply.is_closed()
+    expect send("ann", "2 OPEN drums") == ["2 OK 0"]
+  })
+}
+
+test "a line can have 8,192 bytes before its line feed, and no more" with scenarios {
+  with_server(() => {
+    expect send("ann", "1 OPEN drums") == ["1 OK 0"]
+    expect send("ann", "2 SET drums = bd".pad_end(8192)) == ["2 WAIT 0"]
+    expect send("ann", "3 SET drums = sn".pad_end(8193)) == ["3 ERR limit the line is too long"]
+    expect send("ann", "4 CREDIT drums 1") == ["4 NOTE drums 0 1 bd", "2 OK 0", "4 OK 1"]
+  })
+}
+
 test "later bad lines are refused, and the client keeps its voices" with scenarios {
   with_server(() => {
     unknown = "ERR syntax expected a tag and a command, as in: 1 OPEN drums"

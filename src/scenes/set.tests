@@ -51,6 +51,15 @@ test "an edit with a mistake anywhere in it changes no voice" with scenarios {
   })
 }
 
+test "the longest choices all count toward a bar's steps, even if they never meet" with scenarios {
+  with_server(() => {
+    expect send("ann", "1 OPEN drums") == ["1 OK 0"]
+    expect send("ann", "2 SET drums = <a*5000 ~> <~ b*4996>")
+      == ["2 ERR pattern drums 1 a bar can have 10000 steps at most"]
+    expect send("ann", "3 SET drums = <a*5000 ~> <~ b*4995>") == ["3 WAIT 0"]
+  })
+}
+
 test "a slip with a colon is refused, and the previous pattern plays on" with scenarios {
   with_server(() => {
     _ = send("ann", "1 OPEN drums\n2 SET drums = bd sn\n3 CREDIT drums 1")

@@ -48,6 +48,18 @@ test "credit that's refused doesn't move the stream" with scenarios {
   })
 }
 
+test "a credit that's no time at all, even in lowest terms, is a mistake of syntax" with scenarios {
+  with_server(() => {
+    usage = "ERR syntax expected CREDIT voice bars, such as 1/4"
+    expect send("ann", "1 OPEN drums") == ["1 OK 0"]
+    expect send("ann", "2 CREDIT drums 1000000001") == ["2 {usage}"]
+    expect send("ann", "3 CREDIT drums 1/1000000001") == ["3 {usage}"]
+    expect send("ann", "4 CREDIT drums 1000000000")
+      == ["4 ERR limit that's too much credit for one call"]
+    expect send("ann", "5 CREDIT drums 2/2000000000") == ["5 OK 1/1000000000"]
+  })
+}
+
 test "a new voice joins the others at their next bar, unless its player chooses" with scenarios {
   with_server(() => {
     expect send("ann", "1 OPEN drums 8\n2 CREDIT drums 1/2") == ["1 OK 8", "2 OK 17/2"]
