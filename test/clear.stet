@@ -1,26 +1,14 @@
 // Checks CLEAR on the built server, at its largest and when the memory is full.
 import net
-import ./harness { Client, with_server }
-import ./load { Band, expect_connected, fill_to_the_brim, long_tag, no_room, open_late_voice }
+import ./harness { Client, no_room, with_server }
+import ./load { Band, Duo, each_is, expect_connected, fill_to_the_brim, long_tag, open_late_voice }
 
 // A voice can be stopped for good, however full the server is.
 fn check_full_server(port: net.Port) {
-  var player = Client(port), performer = Client(port)
-  player.call("0 OPEN drums 0", "0 OK 0")
-  player.call("0 OPEN bass 0", "0 OK 0")
-  performer.call("0 SET drums = bd; bass = c2", "0 WAIT 0")
-  for (voice, time) in [("drums", "11/2"), ("bass", "5")] {
-    player.send("0 CREDIT {voice} {time}")
-    _ = player.read_to("0 OK {time}")
-  }
-
-  performer.expect_line("0 OK 0")
-  performer.call("1 CUE 8 drums = sn", "1 WAIT 8")
-  _ = fill_to_the_brim(edit player)
-
-  performer.expect_reply("2 CLEAR drums", ["2 OK 1", "1 MISSED 8 drums=cancelled"])
-  performer.call("3 SET drums = ~", "3 WAIT 6")
-  player.call("4 CREDIT drums 7/2", "4 OK 9")
+  var duo = Duo(port)
+  duo.performer.expect_reply("2 CLEAR drums", ["2 OK 1", "1 MISSED 8 drums=cancelled"])
+  duo.performer.call("3 SET drums = ~", "3 WAIT 6")
+  duo.player.call("4 CREDIT drums 7/2", "4 OK 9")
 }
 
 // A cue that another voice has played can't be cleared, nor replaced while the server is full. So
@@ -46,14 +34,16 @@ fn check_clearing_widest_calls(port: net.Port) {
   for bar in 0..32 {
     verb = if bar < 16 { "SET" } else { "CUE {bar}" }
     band.performer.call("1 OPEN lead {bar}", "1 OK {bar}")  // This gives each SET its own bar.
-    band.performer.call("{bar} {verb} lead=~;{band.each_is("~", ";")}", "{bar} WAIT {bar}")
+    band.performer.call("{bar} {verb} lead=~;{each_is(band.names, "~", ";")}", "{bar} WAIT {bar}")
     band.performer.call("1 CLOSE lead", "1 OK")
   }
 
   band.fill_and_stall([])
   band.performer.call("x CLEAR a", "x OK 32")
   for bar in 0..32 {
-    band.performer.expect_line("{bar} MISSED {bar} lead=closed {band.each_is("cancelled", " ")}")
+    band.performer.expect_line(
+      "{bar} MISSED {bar} lead=closed {each_is(band.names, "cancelled", " ")}"
+    )
   }
 
   band.performer.expect_reply("y SHOW b", ["y PLAYING b ~", "y OK 0"])
@@ -64,14 +54,14 @@ fn check_clearing_widest_calls(port: net.Port) {
 fn check_clearing_with_most_owed(port: net.Port, cues: Int) {
   var band = Band(port, open_late_voice(port))
   for bar in 1..=cues {
-    band.performer.call("{bar} CUE {bar} {band.each_is("~", ";")}", "{bar} WAIT {bar}")
+    band.performer.call("{bar} CUE {bar} {each_is(band.names, "~", ";")}", "{bar} WAIT {bar}")
   }
 
   // This leaves a rest of the performer's waiting in each voice, ahead of the cues.
   band.fill_and_stall(copy band.names)
   band.performer.expect_reply("x CLEAR a", ["x OK {cues + 1}", "{long_tag} MISSED 0 a=cancelled"])
   for bar in 1..=cues {
-    band.performer.expect_line("{bar} MISSED {bar} {band.each_is("cancelled", " ")}")
+    band.performer.expect_line("{bar} MISSED {bar} {each_is(band.names, "cancelled", " ")}")
   }
 
   expect_connected(edit band.performer, band.players)

@@ -1,28 +1,16 @@
 // Checks cues, SHOW and CANCEL on the built server, at their largest and when its memory is full.
 import net
 import tasks
-import ./harness { Client, max_line_size, with_server }
+import ./harness { Client, max_line_size, no_room, with_server }
 import ./load {
-  Crowd, LoudPlayer, expect_connected, fill_memory, fill_to_the_brim, join_loudly, late_bar,
-  no_room, open_late_voice, queue_wide_calls, queue_wide_cues, shortest_names,
-  stall_with_rests_owed,
+  Crowd, Duo, LoudPlayer, each_is, expect_connected, fill_memory, join_loudly, late_bar,
+  open_late_voice, queue_wide_calls, queue_wide_cues, shortest_names, stall_with_rests_owed,
 }
 
 // A full server takes no more cues, but those that it has can be seen and cancelled.
 fn check_full_server(port: net.Port) {
-  var player = Client(port), performer = Client(port)
-  player.call("0 OPEN drums 0", "0 OK 0")
-  player.call("0 OPEN bass 0", "0 OK 0")
-  performer.call("0 SET drums = bd; bass = c2", "0 WAIT 0")
-  for (voice, time) in [("drums", "11/2"), ("bass", "5")] {
-    player.send("0 CREDIT {voice} {time}")
-    _ = player.read_to("0 OK {time}")
-  }
-
-  performer.expect_line("0 OK 0")
-  performer.call("1 CUE 8 drums = sn", "1 WAIT 8")
-  _ = fill_to_the_brim(edit player)
-
+  var duo = Duo(port)
+  edit performer = duo.performer
   performer.call("2 CUE 9 drums = ~", "2 {no_room}")
   performer.call("2 CUE 9 nobody = ~", "2 ERR not-open nobody has no player")
   performer.call("2 CUE 9 drums = [", "2 ERR pattern drums 2 expected a sound, a rest or a group")
@@ -93,7 +81,7 @@ fn check_closing_with_cues(port: net.Port, is_leaving: Bool) {
   stall_with_rests_owed(edit others, edit soloist, crowd.names, spares)
 
   if is_leaving { _ = take soloist } else { soloist.call("2 CLOSE solo", "2 OK") }
-  replaced = crowd.names.map(name => "{name}=replaced").join(" ")
+  replaced = each_is(crowd.names, "replaced", " ")
   for bar in 0..32 {
     performer.expect_line("{bar} MISSED {bar} solo=closed lead=playing {replaced}")
   }
@@ -107,12 +95,12 @@ fn check_cancelling_widest_cue(port: net.Port) {
   var performer = open_late_voice(port), players = List<LoudPlayer>(), spares = List<Text>()
   while join_loudly(port, players.size) is some(player) { players.push(player) }
 
-  names = shortest_names(1640)
+  names = shortest_names
   for n, name in names {
     players[n % players.size].client.call("1 OPEN {name} 0", "1 OK 0")
   }
 
-  everyone = names.map(name => "{name}=a").join(";")
+  everyone = each_is(names, "a", ";")
   for bar in 1..=16 {
     performer.call("{bar} CUE {bar} {everyone}", "{bar} WAIT {bar}")
   }
@@ -121,7 +109,7 @@ fn check_cancelling_widest_cue(port: net.Port) {
   for edit player in players { spares.append(player.open_spare_voices(late_bar)) }
   stall_with_rests_owed(edit players, edit performer, names, spares)
 
-  cancelled = names.map(name => "{name}=cancelled").join(" ")
+  cancelled = each_is(names, "cancelled", " ")
   performer.expect_reply("x CANCEL a 8", ["x OK", "8 MISSED 8 {cancelled}"])
   expect_connected(edit performer, players)
 }

@@ -7,6 +7,7 @@ import unix
 import server/listener
 
 pub const max_line_size = 8192
+pub const no_room = "ERR limit the server has no room for more patterns"
 
 pub type Client { socket: net.Conn, pub connection: listener.Connection }
 
@@ -65,7 +66,7 @@ pub fn Client.ask(edit self, line: Str) -> Text {
 // Returns false if the server's memory is full. Otherwise the edit has to wait for `bar`.
 pub fn Client.try_set(edit self, voice: Str, pattern: Str, bar: Int) -> Bool {
   reply = @ask("2 SET {voice} = {pattern}")
-  if reply == "2 ERR limit the server has no room for more patterns" { return false }
+  if reply == "2 {no_room}" { return false }
   if reply != "2 WAIT {bar}" { panic("got {reply}") }
   true
 }

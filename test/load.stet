@@ -3,8 +3,6 @@ import net
 import tasks
 import ./harness { Client, max_line_size }
 
-pub const no_room = "ERR limit the server has no room for more patterns"
-
 // Opens voices and gives them long patterns, until the server refuses one.
 pub fn fill_memory(edit client: Client) {
   pattern = "a ".repeat(4000)
@@ -36,24 +34,44 @@ pub fn fill_to_the_brim(edit player: Client) -> List<Text> {
   names
 }
 
-// The shortest names that there are, so that one line has room for the most voices.
-pub fn shortest_names(count: Size) -> List<Text> {
-  letters = "abcdefghijklmnopqrstuvwxyzABCDEFGHIJKLMNOPQRSTUVWXYZ0123456789._-".char_list()
-  List.filled_by(count, n => {
-    if n < letters.size {
-      "{letters[n]}"
-    } else {
-      "{letters[n / letters.size]}{letters[n % letters.size]}"
-    }
-  })
+// The server is full to the brim. The drums play `bd` and stand at 11/2, the bass plays `c2` and
+// stands at 5, and the performer's call 1 has cued `sn` in the drums for bar 8.
+pub data Duo { player: Client, performer: Client }
+
+pub fn Duo.new(port: net.Port) -> Duo {
+  var player = Client(port), performer = Client(port)
+  player.call("0 OPEN drums 0", "0 OK 0")
+  player.call("0 OPEN bass 0", "0 OK 0")
+  performer.call("0 SET drums = bd; bass = c2", "0 WAIT 0")
+  for (voice, time) in [("drums", "11/2"), ("bass", "5")] {
+    player.send("0 CREDIT {voice} {time}")
+    _ = player.read_to("0 OK {time}")
+  }
+
+  performer.expect_line("0 OK 0")
+  performer.call("1 CUE 8 drums = sn", "1 WAIT 8")
+  _ = fill_to_the_brim(edit player)
+  Duo { player, performer }
+}
+
+const letters = "abcdefghijklmnopqrstuvwxyzABCDEFGHIJKLMNOPQRSTUVWXYZ0123456789._-"
+
+// The shortest names that there are, and as many as one line has room for.
+pub const shortest_names: List<Text> = List.filled_by(1640, n => {
+  last = Char(letters[n % letters.size])
+  if n < letters.size { "{last}" } else { "{Char(letters[n / letters.size])}{last}" }
+})
+
+// Lists the parts of an edit, as in `a=~;b=~`, or its outcomes, as in `a=replaced b=replaced`.
+pub fn each_is(voices: [Text], what: Str, separator: Str) -> Text {
+  voices.map(voice => "{voice}={what}").join(separator)
 }
 
 // Six players of 256 voices each, whose names are short enough for one SET to have them all.
 pub type Crowd { players: List<Client>, pub names: List<Text> }
 
 pub fn Crowd.new(port: net.Port) -> Crowd {
-  letters = "abcdefghijklmnopqrstuvwxyzABCDEFGHIJKLMNOPQRSTUVWXYZ".char_list()
-  names = List.filled_by(6 * 256, n => "{letters[n / letters.size]}{letters[n % letters.size]}")
+  names = copy shortest_names.last_items(6 * 256)
   var players = List.filled_by(6, _ => Client(port))
   for n, name in names { players[n / 256].call("1 OPEN {name} 0", "1 OK 0") }
   Crowd { players, names }
@@ -67,7 +85,7 @@ pub fn queue_wide_calls(
   edit soloist: Client,
   edit performer: Client,
 ) {
-  everyone = crowd.names.map(name => "{name}=a").join(";")
+  everyone = each_is(crowd.names, "a", ";")
   soloist.call("1 OPEN solo 0", "1 OK 0")
   performer.call("1 OPEN lead 0", "1 OK 0")
   for bar in 0..16 {
@@ -83,14 +101,14 @@ pub fn queue_wide_calls(
 
 // Follows those calls with as many cues, which are as wide, for bars 16 to 31.
 pub fn queue_wide_cues(port: net.Port, crowd: Crowd, edit performer: Client) {
-  everyone = crowd.names.map(name => "{name}=a").join(";")
+  everyone = each_is(crowd.names, "a", ";")
   var guest = Client(port)
   for bar in 16..32 {
     performer.call("{bar} CUE {bar} solo=a*9999;lead=~;{everyone}", "{bar} WAIT {bar}")
     performer.call("move CREDIT lead 1", "move OK {bar + 1}")
     guest.call("1 CUE {bar} {everyone}", "1 WAIT {bar}")
     guest.call("2 CANCEL {crowd.names[0]} {bar}", "2 OK")
-    _ = guest.read_to("1 MISSED {bar} {crowd.names.map(name => "{name}=cancelled").join(" ")}")
+    _ = guest.read_to("1 MISSED {bar} {each_is(crowd.names, "cancelled", " ")}")
   }
 }
 
@@ -204,16 +222,12 @@ pub fn Band.new(port: net.Port, take performer: Client, already_open: Size = 0) 
   var players = List<LoudPlayer>()
   while join_loudly(port, players.size) is some(player) { players.push(player) }
 
-  names = shortest_names(1640)
+  names = copy shortest_names
   for n in already_open..names.size {
     players[n % players.size].client.call("1 OPEN {names[n]} 0", "1 OK 0")
   }
 
   Band { performer, players, names }
-}
-
-pub fn Band.each_is(self, what: Str, separator: Str) -> Text {
-  @names.map(name => "{name}={what}").join(separator)
 }
 
 // Fills the server, and stalls each player with answers owed for `silenced` and the spare voices.

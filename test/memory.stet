@@ -2,8 +2,8 @@
 import net
 import ./harness { Client, max_line_size, with_server }
 import ./load {
-  Crowd, LoudPlayer, expect_connected, fill_memory, fill_server, join_loudly, open_late_voice,
-  queue_wide_calls,
+  Crowd, LoudPlayer, each_is, expect_connected, fill_memory, fill_server, join_loudly,
+  open_late_voice, queue_wide_calls,
 }
 
 // Once patterns have filled the server's memory, it refuses more, and what's there still plays.
@@ -18,7 +18,7 @@ fn check_full_memory(port: net.Port) {
 // Leaves 256 calls unfinished, each of which names the whole crowd and waits only for one of the
 // soloist's voices. Together they're larger than a connection's memory.
 fn make_wide_calls(crowd: Crowd, edit soloist: Client, edit performer: Client) {
-  everyone = crowd.names.map(name => "{name}=a").join(";")
+  everyone = each_is(crowd.names, "a", ";")
   for v in 0..256 {
     soloist.call("1 OPEN solo{v} 0", "1 OK 0")
     performer.call("{v} SET solo{v}=a;{everyone}", "{v} WAIT 0")
@@ -29,7 +29,7 @@ fn make_wide_calls(crowd: Crowd, edit soloist: Client, edit performer: Client) {
 
 // Reads the answers to those calls, in any order.
 fn expect_wide_calls_missed(crowd: Crowd, edit performer: Client, outcome: Str) {
-  others = crowd.names.map(name => "{name}=replaced").join(" ")
+  others = each_is(crowd.names, "replaced", " ")
   answers = List.filled_by(256, _ => performer.connection.read_line(4 * max_line_size).utf8_lossy())
   expected = List.filled_by(256, v => "{v} MISSED 0 solo{v}={outcome} {others}")
   if answers.sorted() != expected.sorted() { panic("the wide calls weren't each {outcome} once") }
@@ -104,7 +104,7 @@ fn check_ending_on_full_server(port: net.Port, ending: Ending) {
   }
 
   outcome = if ending is :play { "playing" } else { "closed" }
-  replaced = crowd.names.map(name => "{name}=replaced").join(" ")
+  replaced = each_is(crowd.names, "replaced", " ")
   for bar in 0..16 {
     _ = performer.read_to("{bar} MISSED {bar} solo={outcome} lead=playing {replaced}")
   }

@@ -1,8 +1,8 @@
 // Checks that the room that a pattern took on a full server can be used again.
 import net
 import tasks
-import ./harness { Client, with_server }
-import ./load { Band, expect_connected, no_room, open_late_voice }
+import ./harness { Client, no_room, with_server }
+import ./load { Band, expect_connected, open_late_voice }
 
 const voices_per_player = 256
 

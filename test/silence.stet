@@ -1,10 +1,10 @@
 // Checks that the built server lets voices be silenced when the patterns' memory is full.
 import net
 import tasks
-import ./harness { Client, max_line_size, with_server }
+import ./harness { Client, max_line_size, no_room, with_server }
 import ./load {
-  Crowd, LoudPlayer, expect_connected, fill_memory, fill_to_the_brim, join_loudly, late_bar,
-  long_tag, no_room, open_late_voice, queue_wide_calls, send_rests, stall_with_rests_owed,
+  Crowd, LoudPlayer, each_is, expect_connected, fill_memory, fill_to_the_brim, join_loudly,
+  late_bar, long_tag, open_late_voice, queue_wide_calls, send_rests, stall_with_rests_owed,
 }
 
 // The drums play `bd sn` and stand at 1/2, and a silent bass is at bar 0. `others` fill the memory.
@@ -132,7 +132,7 @@ fn check_rests_of_stalled_players(port: net.Port) {
   var player = others.remove(0)
   stall_with_rests_owed(edit others, edit soloist, crowd.names, spares)
   soloist.call("2 SET solo = ~", "2 WAIT 0")
-  replaced = crowd.names.map(name => "{name}=replaced").join(" ")
+  replaced = each_is(crowd.names, "replaced", " ")
   for bar in 0..16 {
     performer.expect_line("{bar} MISSED {bar} solo=replaced lead=playing {replaced}")
   }

@@ -2,18 +2,18 @@
 // server is full, and every other player is stalled.
 import net
 import ./harness { Client, with_server }
-import ./load { Band, expect_connected, open_late_voice, shortest_names }
+import ./load { Band, each_is, expect_connected, open_late_voice, shortest_names }
 
 pub fn check_closing(port: net.Port, cues: Int) {
   first = open_late_voice(port)
   var player = Client(port)
-  closed = shortest_names(20)
+  closed = shortest_names[..20]
   player.call("1 OPEN keep 0", "1 OK 0")
   for name in closed { player.call("1 OPEN {name} 0", "1 OK 0") }
 
   var band = Band(port, first, already_open: closed.size)
   for bar in 1..=cues {
-    band.performer.call("{bar} CUE {bar} {band.each_is("~", ";")}", "{bar} WAIT {bar}")
+    band.performer.call("{bar} CUE {bar} {each_is(band.names, "~", ";")}", "{bar} WAIT {bar}")
   }
 
   band.fill_and_stall(copy band.names)
@@ -30,7 +30,7 @@ pub fn check_silencing(port: net.Port) {
   caller.call("1 CLEAR solo", "1 OK 0")  // Having spoken, it keeps its connection.
 
   var band = Band(port, first)
-  all = band.each_is("~", ";")
+  all = each_is(band.names, "~", ";")
   caller.call("0 CUE 0 solo=~;{all}", "0 WAIT 0")
   for bar in 1..=16 {
     band.performer.call("1 OPEN lead {bar}", "1 OK {bar}")
@@ -39,13 +39,13 @@ pub fn check_silencing(port: net.Port) {
     band.performer.call("3 SET {all}", "3 WAIT 0")
     band.performer.expect_reply("4 CANCEL a 0", [
       "4 OK",
-      "3 MISSED 0 {band.each_is("cancelled", " ")}",
+      "3 MISSED 0 {each_is(band.names, "cancelled", " ")}",
     ])
   }
 
   band.fill_and_stall(copy band.names)
   player.call("x SET solo = ~", "x WAIT 0")
-  replaced = band.each_is("replaced", " ")
+  replaced = each_is(band.names, "replaced", " ")
   caller.expect_line("0 MISSED 0 solo=replaced {replaced}")
   for bar in 1..=16 {
     caller.expect_line("{bar} MISSED {bar} solo=replaced lead=closed {replaced}")
