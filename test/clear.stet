@@ -1,7 +1,8 @@
 // Checks CLEAR on the built server, at its largest and when the memory is full.
 import net
+import ./band { Band, expect_connected, long_tag, open_late_voice }
 import ./harness { Client, no_room, with_server }
-import ./load { Band, Duo, each_is, expect_connected, fill_to_the_brim, long_tag, open_late_voice }
+import ./load { Duo, each_is, fill_to_the_brim, shortest_names }
 
 // A voice can be stopped for good, however full the server is.
 fn check_full_server(port: net.Port) {
@@ -31,18 +32,21 @@ fn check_played_cue_on_full_server(port: net.Port) {
 // and nobody is disconnected.
 fn check_clearing_widest_calls(port: net.Port) {
   var band = Band(port, open_late_voice(port))
+  band.share(shortest_names)
+  everyone = each_is(shortest_names, "~", ";")
   for bar in 0..32 {
     verb = if bar < 16 { "SET" } else { "CUE {bar}" }
     band.performer.call("1 OPEN lead {bar}", "1 OK {bar}")  // This gives each SET its own bar.
-    band.performer.call("{bar} {verb} lead=~;{each_is(band.names, "~", ";")}", "{bar} WAIT {bar}")
+    band.performer.call("{bar} {verb} lead=~;{everyone}", "{bar} WAIT {bar}")
     band.performer.call("1 CLOSE lead", "1 OK")
   }
 
-  band.fill_and_stall([])
+  band.fill()
+  band.stall_with_rests_owed([])
   band.performer.call("x CLEAR a", "x OK 32")
   for bar in 0..32 {
     band.performer.expect_line(
-      "{bar} MISSED {bar} lead=closed {each_is(band.names, "cancelled", " ")}"
+      "{bar} MISSED {bar} lead=closed {each_is(shortest_names, "cancelled", " ")}"
     )
   }
 
@@ -53,15 +57,15 @@ fn check_clearing_widest_calls(port: net.Port) {
 // The same goes for a small server, where every player is owed an answer for every voice.
 fn check_clearing_with_most_owed(port: net.Port, cues: Int) {
   var band = Band(port, open_late_voice(port))
-  for bar in 1..=cues {
-    band.performer.call("{bar} CUE {bar} {each_is(band.names, "~", ";")}", "{bar} WAIT {bar}")
-  }
+  band.share(shortest_names)
+  band.cue_everyone("~", cues)
 
   // This leaves a rest of the performer's waiting in each voice, ahead of the cues.
-  band.fill_and_stall(copy band.names)
+  band.fill()
+  band.stall_with_rests_owed(shortest_names)
   band.performer.expect_reply("x CLEAR a", ["x OK {cues + 1}", "{long_tag} MISSED 0 a=cancelled"])
   for bar in 1..=cues {
-    band.performer.expect_line("{bar} MISSED {bar} {each_is(band.names, "cancelled", " ")}")
+    band.performer.expect_line("{bar} MISSED {bar} {each_is(shortest_names, "cancelled", " ")}")
   }
 
   expect_connected(edit band.performer, band.players)

@@ -1,11 +1,9 @@
 // Checks cues, SHOW and CANCEL on the built server, at their largest and when its memory is full.
 import net
 import tasks
+import ./band { Band, expect_connected, open_late_voice }
 import ./harness { Client, max_line_size, no_room, with_server }
-import ./load {
-  Crowd, Duo, LoudPlayer, each_is, expect_connected, fill_memory, join_loudly, late_bar,
-  open_late_voice, queue_wide_calls, queue_wide_cues, shortest_names, stall_with_rests_owed,
-}
+import ./load { Duo, Solo, each_is, fill_memory, shortest_names }
 
 // A full server takes no more cues, but those that it has can be seen and cancelled.
 fn check_full_server(port: net.Port) {
@@ -68,50 +66,32 @@ fn check_longest_show(port: net.Port, connections: Int) {
 // A voice has 32 of the widest calls waiting, and the server is as busy as it can be. The voice can
 // still be closed, either way, and nobody is disconnected.
 fn check_closing_with_cues(port: net.Port, is_leaving: Bool) {
-  var filler = open_late_voice(port)
-  crowd = Crowd(port)
-  var soloist = Client(port), performer = Client(port)
-  queue_wide_calls(port, crowd, edit soloist, edit performer)
-  queue_wide_cues(port, crowd, edit performer)
+  first = open_late_voice(port)
+  var solo = Solo(port)
+  solo.add_cues(port)
 
-  var others = List<LoudPlayer>(), spares = List<Text>()
-  while join_loudly(port, others.size) is some(other) { others.push(other) }
-  fill_memory(edit filler)
-  for edit other in others { spares.append(other.open_spare_voices(late_bar)) }
-  stall_with_rests_owed(edit others, edit soloist, crowd.names, spares)
+  var band = Band(port, first)
+  band.fill()
+  band.stall_with_rests_owed(solo.crowd.names)
 
-  if is_leaving { _ = take soloist } else { soloist.call("2 CLOSE solo", "2 OK") }
-  replaced = each_is(crowd.names, "replaced", " ")
-  for bar in 0..32 {
-    performer.expect_line("{bar} MISSED {bar} solo=closed lead=playing {replaced}")
-  }
-
-  expect_connected(edit performer, others)
+  if is_leaving { solo.soloist.disconnect() } else { solo.soloist.call("2 CLOSE solo", "2 OK") }
+  solo.expect_answers("closed")
+  expect_connected(edit solo.caller, band.players)
 }
 
 // Each of 1,640 voices holds 16 cues that name them all, and every other connection is a
 // stalled player. One of those cues can still be cancelled, and nobody is disconnected.
 fn check_cancelling_widest_cue(port: net.Port) {
-  var performer = open_late_voice(port), players = List<LoudPlayer>(), spares = List<Text>()
-  while join_loudly(port, players.size) is some(player) { players.push(player) }
+  var band = Band(port, open_late_voice(port))
+  band.share(shortest_names)
+  band.cue_everyone("a", 16)
 
-  names = shortest_names
-  for n, name in names {
-    players[n % players.size].client.call("1 OPEN {name} 0", "1 OK 0")
-  }
+  band.fill()
+  band.stall_with_rests_owed(shortest_names)
 
-  everyone = each_is(names, "a", ";")
-  for bar in 1..=16 {
-    performer.call("{bar} CUE {bar} {everyone}", "{bar} WAIT {bar}")
-  }
-
-  fill_memory(edit performer)
-  for edit player in players { spares.append(player.open_spare_voices(late_bar)) }
-  stall_with_rests_owed(edit players, edit performer, names, spares)
-
-  cancelled = each_is(names, "cancelled", " ")
-  performer.expect_reply("x CANCEL a 8", ["x OK", "8 MISSED 8 {cancelled}"])
-  expect_connected(edit performer, players)
+  cancelled = each_is(shortest_names, "cancelled", " ")
+  band.performer.expect_reply("x CANCEL a 8", ["x OK", "8 MISSED 8 {cancelled}"])
+  expect_connected(edit band.performer, band.players)
 }
 
 fn main() {

@@ -46,6 +46,8 @@ pub fn Client.expect_reply(edit self, line: Str, reply: [Str]) {
   for expected in reply { @expect_line(expected) }
 }
 
+pub fn Client.disconnect(self) { Net.close(@socket) }
+
 // Closes the sending side, once all that has been sent is on its way.
 pub fn Client.stop_sending(edit self) {
   @connection.flush()

@@ -1,10 +1,8 @@
 // Checks the built server when its memory, or a connection's, is full.
 import net
+import ./band { Band, expect_connected, open_late_voice }
 import ./harness { Client, max_line_size, with_server }
-import ./load {
-  Crowd, LoudPlayer, each_is, expect_connected, fill_memory, fill_server, join_loudly,
-  open_late_voice, queue_wide_calls,
-}
+import ./load { Crowd, Solo, each_is, fill_memory }
 
 // Once patterns have filled the server's memory, it refuses more, and what's there still plays.
 fn check_full_memory(port: net.Port) {
@@ -40,7 +38,7 @@ fn check_leaving_wide_calls(port: net.Port) {
   crowd = Crowd(port)
   var soloist = Client(port), performer = Client(port)
   make_wide_calls(crowd, edit soloist, edit performer)
-  _ = take soloist
+  soloist.disconnect()
   expect_wide_calls_missed(crowd, edit performer, "closed")
   performer.call("1 OPEN solo0 0", "1 OK 0")
 }
@@ -59,27 +57,21 @@ fn check_replacing_wide_calls(port: net.Port) {
 // and all but a few of its players stalled, those few can still play and close their voices, and
 // nobody is disconnected.
 fn check_stalled_players(port: net.Port, at_least: Int) {
-  var filler = open_late_voice(port)
-  crowd = Crowd(port)
-  var soloist = Client(port), performer = Client(port)
-  queue_wide_calls(port, crowd, edit soloist, edit performer)
-
-  var others = List<LoudPlayer>()
-  while join_loudly(port, others.size) is some(other) { others.push(other) }
-  if others.size < at_least {
-    panic("the server only had room for {others.size} more players")
+  first = open_late_voice(port)
+  var solo = Solo(port), band = Band(port, first)
+  if band.players.size < at_least {
+    panic("the server only had room for {band.players.size} more players")
   }
 
-  var player = others.remove(0)
-  fill_memory(edit filler)
-
-  for edit other in others {
+  band.fill()
+  var player = band.players.remove(0)
+  for edit other in band.players {
     other.stall()
     player.play_bar()
   }
 
-  soloist.call("2 CLOSE solo", "2 OK")
-  expect_connected(edit soloist, others)
+  solo.soloist.call("2 CLOSE solo", "2 OK")
+  expect_connected(edit solo.soloist, band.players)
 }
 
 // Every way that a voice's waiting edits can end without a SET.
@@ -88,13 +80,14 @@ type Ending = disconnect | close | play
 // A full server only refuses what would add to it. Everything else still works, even where it costs
 // the most and at the busiest moment, and nobody is disconnected.
 fn check_ending_on_full_server(port: net.Port, ending: Ending) {
-  var filler = open_late_voice(port)
-  crowd = Crowd(port)
-  var soloist = Client(port), performer = Client(port)
-  queue_wide_calls(port, crowd, edit soloist, edit performer)
-  others = fill_server(port, edit filler)
+  first = open_late_voice(port)
+  var solo = Solo(port), band = Band(port, first)
+  band.fill()
+  band.stall_at_once()
+
+  edit soloist = solo.soloist
   match ending {
-    :disconnect => { _ = take soloist }
+    :disconnect => soloist.disconnect()
     :close => soloist.call("2 CLOSE solo", "2 OK")
     :play => {
       soloist.send("2 CREDIT solo 16")
@@ -103,14 +96,9 @@ fn check_ending_on_full_server(port: net.Port, ending: Ending) {
     }
   }
 
-  outcome = if ending is :play { "playing" } else { "closed" }
-  replaced = each_is(crowd.names, "replaced", " ")
-  for bar in 0..16 {
-    _ = performer.read_to("{bar} MISSED {bar} solo={outcome} lead=playing {replaced}")
-  }
-
-  performer.call("1 OPEN solo 0", "1 OK 0")
-  expect_connected(edit performer, others)
+  solo.expect_answers(if ending is :play { "playing" } else { "closed" })
+  solo.caller.call("1 OPEN solo 0", "1 OK 0")
+  expect_connected(edit solo.caller, band.players)
 }
 
 fn main() {

@@ -1,8 +1,9 @@
 // Checks that the room that a pattern took on a full server can be used again.
 import net
 import tasks
+import ./band { Band, expect_connected, open_late_voice }
 import ./harness { Client, no_room, with_server }
-import ./load { Band, expect_connected, open_late_voice }
+import ./load { shortest_names }
 
 const voices_per_player = 256
 
@@ -95,7 +96,9 @@ fn check_putting_back(port: net.Port, pattern: Str) {
 // The answers that stalled players are owed don't take the room that a pattern leaves.
 fn check_among_stalled_players(port: net.Port) {
   var band = Band(port, open_late_voice(port))
-  band.fill_and_stall(copy band.names)
+  band.share(shortest_names)
+  band.fill()
+  band.stall_with_rests_owed(shortest_names)
   band.performer.expect_reply("x CLOSE full0", ["x OK", "2 MISSED 0 full0=closed"])
   band.performer.call("y SET full1 = {"a ".repeat(4000)}", "y WAIT 0")
   band.performer.expect_line("2 MISSED 0 full1=replaced")
@@ -106,7 +109,8 @@ fn check_among_stalled_players(port: net.Port) {
 // memory that players need.
 fn check_gaps(port: net.Port) {
   var band = Band(port, open_late_voice(port))
-  var unused = band.names.flat_map(name => List.filled_by(16, bar => (copy name, bar + 1)))
+  band.share(shortest_names)
+  var unused = shortest_names.flat_map(name => List.filled_by(16, bar => (copy name, bar + 1)))
   for steps in [4, 10, 25, 60, 150, 400, 1000, 4000] {
     var cued = List<(Text, Int)>()
     while unused.pop() is some((name, bar)) {
@@ -127,7 +131,8 @@ fn check_gaps(port: net.Port) {
   }
 
   var player = band.players.remove(0)
-  band.fill_and_stall(copy band.names)
+  band.fill()
+  band.stall_with_rests_owed(shortest_names)
   player.play_bar()
   expect_connected(edit band.performer, band.players)
 }

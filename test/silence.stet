@@ -1,11 +1,9 @@
 // Checks that the built server lets voices be silenced when the patterns' memory is full.
 import net
 import tasks
+import ./band { Band, expect_connected, late_bar, long_tag, open_late_voice, send_rests }
 import ./harness { Client, max_line_size, no_room, with_server }
-import ./load {
-  Crowd, LoudPlayer, each_is, expect_connected, fill_memory, fill_to_the_brim, join_loudly,
-  late_bar, long_tag, open_late_voice, queue_wide_calls, send_rests, stall_with_rests_owed,
-}
+import ./load { Solo, fill_to_the_brim }
 
 // The drums play `bd sn` and stand at 1/2, and a silent bass is at bar 0. `others` fill the memory.
 type Concert { player: Client, performer: Client, others: List<Text> }
@@ -119,27 +117,17 @@ fn check_most_answers_owed(port: net.Port, connections: Int) {
 // stalls in its longest bar, to be owed all of those answers. The costliest voice can still be
 // silenced, the last player gets its notes, and nobody is disconnected.
 fn check_rests_of_stalled_players(port: net.Port) {
-  var filler = open_late_voice(port)
-  crowd = Crowd(port)
-  var soloist = Client(port), performer = Client(port)
-  queue_wide_calls(port, crowd, edit soloist, edit performer)
+  first = open_late_voice(port)
+  var solo = Solo(port), band = Band(port, first)
+  band.fill()
+  var player = band.players.remove(0)
+  band.stall_with_rests_owed(solo.crowd.names)
 
-  var others = List<LoudPlayer>(), spares = List<Text>()
-  while join_loudly(port, others.size) is some(other) { others.push(other) }
-  fill_memory(edit filler)
-  for edit other in others { spares.append(other.open_spare_voices(late_bar)) }
-
-  var player = others.remove(0)
-  stall_with_rests_owed(edit others, edit soloist, crowd.names, spares)
-  soloist.call("2 SET solo = ~", "2 WAIT 0")
-  replaced = each_is(crowd.names, "replaced", " ")
-  for bar in 0..16 {
-    performer.expect_line("{bar} MISSED {bar} solo=replaced lead=playing {replaced}")
-  }
-
-  soloist.expect_reply("3 CREDIT solo 16", ["2 OK 0", "3 OK 16"])
+  solo.soloist.call("2 SET solo = ~", "2 WAIT 0")
+  solo.expect_answers("replaced")
+  solo.soloist.expect_reply("3 CREDIT solo 16", ["2 OK 0", "3 OK 16"])
   player.play_bar()
-  expect_connected(edit performer, others)
+  expect_connected(edit solo.caller, band.players)
 }
 
 fn main() {
