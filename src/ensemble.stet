@@ -43,6 +43,8 @@ pub type Ensemble {
   // New voices and rests share this, since neither is refused when the patterns' memory is full.
   silence: Frozen<Pattern> = Frozen.of(pattern.silence()),
 }
+  claim @silence.is_silence()
+
   // **Players.** A voice never passes to another player while it's open.
   claim every method {
     every name: Name {
@@ -447,6 +449,12 @@ fn Ensemble.next_bar_of(self, names: [Name]) -> Bar {
 
 // ## Edits
 
+// Returns whether an edit is just `SET voice = ~`. That's the only one that a full server can't
+// refuse, so it's also the only one that takes none of the patterns' memory.
+pub fn is_lone_rest(timing: Timing, parts: [Part]) -> Bool {
+  timing is :earliest and parts is [only] and only.pattern.is_silence()
+}
+
 // Carries out a SET or a CUE. Each voice is to switch to its part at the bar that's returned.
 pub fn Ensemble.set(
   edit self,
@@ -525,8 +533,7 @@ pub fn Ensemble.set(
 
   names = parts.map(part => part.voice)
   bar = @check_switch(names, timing)
-  is_lone_rest = timing is :earliest and parts is [only] and only.pattern == @silence
-  call = @calls.begin(caller, tag, bar, names, is_lone_rest)
+  call = @calls.begin(caller, tag, bar, names, is_lone_rest(timing, parts))
   spec begun = @calls
   for at, part in parts {
     invariant @calls.last_id == call and @calls.continues(begun)
@@ -569,7 +576,7 @@ pub fn Ensemble.set(
       }
     }
 
-    stored = if part.pattern == @silence { @silence } else { part.pattern }
+    stored = pattern.sharing_silence(part.pattern, @silence)
     change = Edit { call, kind: timing.kind(), bar, pattern: stored }
     edit voice = @streams.at_to_edit(part.voice).voice
     held = voice.memory()

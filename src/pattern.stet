@@ -33,9 +33,10 @@ pub data Beats { count: Int, slots: Count, rotation: Int }
 pub type Pattern {
   root: Node,
   pub readonly source: Frozen<Text>,
-  pub readonly memory: Int,  // About how many bytes it takes. It's 0 for `~`, which is shared.
+  pub readonly memory: Int,  // About how many bytes it takes. It's 0 for silence, which is shared.
 }
   claim parts_of(@root) <= fraction.max_denominator and steps_of(@root) <= max_steps
+  claim if @is_silence() { @memory == 0 }
 
 pub data Note { start: Fraction, length: Fraction, sound: Text }
 
@@ -43,12 +44,32 @@ pub type Excess = too_many_steps | too_fine
 
 pub fn Pattern.new(take root: Node, source: Str) -> Pattern fails Excess {
   _ = measure(root)
-  memory = if source == "~" { 0 } else { (96 + memory_of(root) + source.size).round_up(64) }
-  Pattern { root, source: Frozen.of(copy source), memory }
+  var pattern = Pattern { root, source: Frozen.of(copy source), memory: 0 }
+  if not pattern.is_silence() {
+    pattern.memory = (96 + memory_of(pattern.root) + source.size).round_up(64)
+  }
+
+  pattern
 }
 
+const bare_rest = "~"
+
 pub fn silence() -> Pattern {
-  Pattern { root: :rest, source: Frozen.of(copy "~"), memory: 0 }
+  claim result.is_silence()
+
+  Pattern(:rest, bare_rest) catch _ { panic("a rest is within the limits") }
+}
+
+// Returns whether this is a bare `~`. `[~]` has the same tree, but it has its own text to keep.
+pub fn Pattern.is_silence(self) -> Bool { @root is :rest and @source.value == bare_rest }
+
+// Returns the same pattern, which takes no memory of its own if it's silence.
+pub fn sharing_silence(pattern: Frozen<Pattern>, shared: Frozen<Pattern>) -> Frozen<Pattern> {
+  proved require shared.is_silence()
+
+  claim result == pattern
+
+  if pattern.is_silence() { shared } else { pattern }
 }
 
 // ## Memory

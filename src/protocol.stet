@@ -20,8 +20,7 @@ pub type Command =
   | show(voice: Name)
   | cancel(voice: Name, bar: Bar)
   | clear(voice: Name)
-  | set(parts: List<Part>, is_lone_rest: Bool)  // A lone rest is just `voice = ~`.
-  | cue(timing: Timing, parts: List<Part>)
+  | switch(timing: Timing, parts: List<Part>)  // This is a SET or a CUE.
 
 // Returns the word that the line begins with, if that's a valid tag.
 pub fn tag_of(line: Str) -> Name? { Name.of(try line.words().first()) }
@@ -91,14 +90,13 @@ fn without_first_word(text: Str) -> Str {
   text.trim_start().trim_prefix(text.words().first() else "")
 }
 
-// This goes by how the rest is written, since `[~]` and `<~>` are read as the same pattern.
 fn parse_set(text: Str) -> Command fails Refusal {
-  :set(parse_parts(text, set_usage), text.cut('=').1?.trim() == "~")
+  :switch(:earliest, parse_parts(text, set_usage))
 }
 
 fn parse_cue(text: Str) -> Command fails Refusal {
   timing = parse_timing(text.words().first() else "") else fail Refusal.usage(cue_usage)
-  :cue(timing, parse_parts(without_first_word(text), cue_usage))
+  :switch(timing, parse_parts(without_first_word(text), cue_usage))
 }
 
 fn parse_timing(word: Str) -> Timing? {

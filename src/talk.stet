@@ -185,7 +185,7 @@ fn run(edit connection: listener.Connection, client: ClientId, tag: Name, comman
       :show(_) => Ensemble.show returned _
       :cancel(_, _) => Ensemble.cancel returned _
       :clear(_) => last Ensemble.clear_next returned false
-      :set(_, _) | :cue(_, _) => Ensemble.set returned _
+      :switch(_, _) => Ensemble.set returned _
     }
   }
 
@@ -196,23 +196,24 @@ fn run(edit connection: listener.Connection, client: ClientId, tag: Name, comman
   }
 
   // A lone rest reaches the ensemble however full the patterns' memory is, and no other edit does.
-  claim if command is :set(_, true) {
+  spec is_lone_rest = command is :switch(when, asked) and ensemble.is_lone_rest(when, asked)
+  claim if is_lone_rest {
     has_memory_for_patterns never called and switch_voices called
   }
 
   claim before Ensemble.set(_, _, _, _, _, _) {
-    command is :set(_, true) or last has_memory_for_patterns returned true
+    is_lone_rest or last has_memory_for_patterns returned true
   }
 
   // A SET or a CUE is one change, which has its timing and all of its parts.
-  spec is_edit = command is :set(_, _) | :cue(_, _)
+  spec is_edit = command is :switch(_, _)
   claim if is_edit { shared_state.change.calls.size <= 1 }
   claim before Ensemble.set(_, _, caller, its_tag, timing, parts) {
-    caller == client and its_tag == tag and match command {
-      :set(asked, _) => timing is :earliest and identical(parts, asked)
-      :cue(when, asked) => timing == when and identical(parts, asked)
-      else => false
-    }
+    caller == client
+      and its_tag == tag
+      and command is :switch(when, asked)
+      and timing == when
+      and identical(parts, asked)
   }
 
   // It's only refused if that wasn't committed. If it ran out of memory, the runtime says whether
@@ -255,22 +256,20 @@ fn run(edit connection: listener.Connection, client: ClientId, tag: Name, comman
 
       connection.send("{tag} OK {dropped}\n")
     }
-    :set(parts, is_lone_rest) => {
-      if not is_lone_rest and not has_memory_for_patterns(parts) { fail Refusal.out_of_memory }
-      bar = switch_voices(client, tag, :earliest, parts)
+    :switch(timing, parts) => {
+      if not ensemble.is_lone_rest(timing, parts) and not has_memory_for_patterns(parts) {
+        // A mistake in a cue is reported ahead of a full memory.
+        if timing.kind() is :cue {
+          names = parts.map(part => part.voice)
+          _ = shared_state.read(Stage, stage => stage.check_switch(names, timing))
+        }
 
-      // The call finishes later. Meanwhile this client may be the one that has to grant credit.
-      connection.send("{tag} WAIT {bar}\n")
-    }
-    :cue(timing, parts) => {
-      if not has_memory_for_patterns(parts) {
-        // A mistake in the cue is reported ahead of a full memory.
-        names = parts.map(part => part.voice)
-        _ = shared_state.read(Stage, stage => stage.check_switch(names, timing))
         fail Refusal.out_of_memory
       }
 
       bar = switch_voices(client, tag, timing, parts)
+
+      // The call finishes later. Meanwhile this client may be the one that has to grant credit.
       connection.send("{tag} WAIT {bar}\n")
     }
   }
