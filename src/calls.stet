@@ -2,6 +2,7 @@
 // until the caller's own task can send it. So no player ever waits for a performer's socket.
 import shared_state { Table, Tx, Visitor }
 import tasks
+import ./footprint
 import ./fraction { Bar }
 import ./name { Name }
 import ./outbox { Outbox }
@@ -21,14 +22,10 @@ pub data Call {
   is_lone_rest: Bool,
 }
 
-// About how many bytes a call for this many voices takes, with its edits but not their patterns.
-pub fn memory_for(voices: Size) -> Int {
-  if voices == 1 { 200 } else { 300 + 80 * voices }
-}
-
-// A lone rest is never refused, so it comes out of the memory that's kept for connections.
+// What the call takes of the patterns' share. A lone rest is never refused, so it comes out of the
+// connections' share.
 pub fn Call.memory(self) -> Int {
-  if @is_lone_rest { 0 } else { memory_for(@outcomes.size()) }
+  if @is_lone_rest { 0 } else { footprint.of_call(@outcomes.size()) }
 }
 
 pub spec fn Call.is_waiting(self) -> Bool {
@@ -39,7 +36,7 @@ pub type Calls {
   unfinished: Table<CallId, Call> = Table(),
   outboxes: Table<ClientId, Outbox> = Table(),  // Each connected client has one.
   pub readonly last_id: CallId = 0,
-  pub readonly memory: Int = 0,  // What the calls take, until their answers have been sent.
+  pub readonly memory: Int = 0,  // The total of `Call.memory` for the unanswered calls.
 
   // Every call that has finished, as it was then.
   finished: ProofOnly<SpecMap<CallId, Call>> = proof_only(SpecMap<CallId, Call>()),

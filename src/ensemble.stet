@@ -5,7 +5,6 @@ import ./calls { Call, Calls, ClientId }
 import ./fraction { Bar, Fraction }
 import ./name { Name }
 import ./outcomes { Outcome }
-import ./pack
 import ./pattern { Pattern }
 import ./refusal { Refusal }
 import ./timing { Timing }
@@ -22,9 +21,6 @@ const max_bars_ahead = 64
 // any memory, one that has more than this waiting is closed in several changes.
 const max_edits_closed_at_once = 8
 
-// About what an open voice takes, with a rest waiting.
-const memory_per_voice = 500
-
 // A pattern, and the voice that is to play it.
 pub data Part { voice: Name, pattern: Frozen<Pattern> }
 
@@ -38,7 +34,7 @@ pub type Ensemble {
   calls: Calls = Calls(),
   last_client: ClientId = 0,
   pattern_memory: Int = 0,  // The total of the voices' `memory`.
-  most_memory: Int = 0,     // The most that the patterns and the calls have ever taken together.
+  peak_memory: Int = 0,     // The highest that `counted_memory` has been.
 
   // New voices and rests share this, since neither is refused when the patterns' memory is full.
   silence: Frozen<Pattern> = Frozen.of(pattern.silence()),
@@ -585,7 +581,7 @@ pub fn Ensemble.set(
     @calls.settle_all(edit tx, replaced, part.voice, :replaced)
   }
 
-  @most_memory = max(@most_memory, @memory())
+  @peak_memory = max(@peak_memory, @counted_memory())
   bar
 }
 
@@ -796,18 +792,14 @@ pub fn Ensemble.take_finished_call(edit self, client: ClientId) -> Call? {
   @calls.take_finished(client)
 }
 
-// ## Memory
+// ## What budget.stet goes by
 
-fn Ensemble.memory(self) -> Int { @pattern_memory + @calls.memory }
+// About how many bytes the patterns and the calls take.
+fn Ensemble.counted_memory(self) -> Int { @pattern_memory + @calls.memory }
 
-// Returns whether an edit fits in room that earlier patterns and calls have given up. Even one of
-// nothing but rests needs room for a sound, so a server that's too full for one takes neither.
-pub fn Ensemble.has_freed_room_for(self, parts: [Part]) -> Bool {
-  patterns = max(parts.sum(part => part.pattern.memory), pattern.least_memory)
-  @memory() + calls.memory_for(parts.size) + patterns <= @most_memory
-}
+// About how many bytes earlier patterns and calls have given up, and no others have taken since.
+pub fn Ensemble.freed_room(self) -> Int { @peak_memory - @counted_memory() }
 
-// About how much of what's kept for connections is here, in voices, rests and answers.
-pub fn Ensemble.memory_of_connections(self) -> Int {
-  @streams.size() * memory_per_voice + @calls.answers_owed() * pack.max_bytes_per_call
-}
+pub fn Ensemble.voice_count(self) -> Size { @streams.size() }
+
+pub fn Ensemble.answers_owed(self) -> Int { @calls.answers_owed() }

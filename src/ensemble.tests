@@ -1,4 +1,5 @@
 import sim
+import ./budget { fits_in_freed_room }
 import ./notation
 
 // An ensemble with one client, which has opened drums and bass.
@@ -194,14 +195,14 @@ test "all the room that edits take is counted, and comes back when they're gone"
     patterns = voices.flat_map(voice => voice.waiting.map(each => each.pattern) + [voice.playing])
     expect rehearsal.stage.pattern_memory == patterns.sum(each => each.memory)
     expect 0 <= rehearsal.stage.calls.memory
-    expect rehearsal.stage.memory() <= rehearsal.stage.most_memory
+    expect rehearsal.stage.counted_memory() <= rehearsal.stage.peak_memory
   }
 
   for client in [guest, rehearsal.client] {
     while not rehearsal.stage.leave(edit rehearsal.tx, client) {}
   }
 
-  expect rehearsal.stage.memory() == 0
+  expect rehearsal.stage.counted_memory() == 0
 }
 
 test "a pattern's room is free once its voice is playing a rest, and only until it's used again" {
@@ -216,13 +217,13 @@ test "a pattern's room is free once its voice is playing a rest, and only until 
   for step in steps {
     rehearsal.take_step(edit guest, step)
     for source in Source.all {
-      expect not rehearsal.stage.has_freed_room_for([part_for(:drums, source)])
+      expect not fits_in_freed_room(rehearsal.stage, [part_for(:drums, source)])
     }
   }
 
   rehearsal.play("drums", 1)
-  expect rehearsal.stage.has_freed_room_for(long)
-  expect not rehearsal.stage.has_freed_room_for(long + [part_for(:bass, :short)])
+  expect fits_in_freed_room(rehearsal.stage, long)
+  expect not fits_in_freed_room(rehearsal.stage, long + [part_for(:bass, :short)])
   rehearsal.take_step(edit guest, :set(:bass, :long, false))
-  expect not rehearsal.stage.has_freed_room_for([part_for(:drums, :short)])
+  expect not fits_in_freed_room(rehearsal.stage, [part_for(:drums, :short)])
 }

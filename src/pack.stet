@@ -9,9 +9,6 @@ import ./outcomes { Outcome }
 // A change copies the pack that it adds to, which this keeps to about 5 KB.
 pub const max_calls = 64
 
-// What a call takes here, with the longest tag and name.
-pub const max_bytes_per_call = 76
-
 // A call's tag and the name of its voice are next to each other in the pack's `names`. A call for
 // several voices only has its place kept, with no names and no outcome.
 data Brief {

@@ -1,5 +1,6 @@
 // What a pattern means: the notes that it has in each bar.
 import ./euclid
+import ./footprint
 import ./fraction { Bar, Denominator, Fraction }
 
 part proofs/pattern
@@ -46,7 +47,7 @@ pub fn Pattern.new(take root: Node, source: Str) -> Pattern fails Excess {
   _ = measure(root)
   var pattern = Pattern { root, source: Frozen.of(copy source), memory: 0 }
   if not pattern.is_silence() {
-    pattern.memory = (96 + memory_of(pattern.root) + source.size).round_up(64)
+    pattern.memory = footprint.of_pattern(footprint_of(pattern.root), source)
   }
 
   pattern
@@ -72,18 +73,12 @@ pub fn sharing_silence(pattern: Frozen<Pattern>, shared: Frozen<Pattern>) -> Fro
   if pattern.is_silence() { shared } else { pattern }
 }
 
-// ## Memory
-
-// What a pattern of one short sound takes, in bytes.
-pub const least_memory = 192
-
-// These sizes were measured on the built server. A pattern's total is within about a fifth.
-fn memory_of(node: Node) -> Int {
-  32 + match node {
+fn footprint_of(node: Node) -> Int {
+  footprint.per_node + match node {
     :rest => 0
-    :sound(sound) => sound.size.round_up(16)
-    :sequence(nodes) | :alternation(nodes) | :layers(nodes) => nodes.sum(each => memory_of(each))
-    :repeat(inner, _) | :spread(inner, _) => memory_of(inner)
+    :sound(sound) => footprint.of_sound(sound)
+    :sequence(nodes) | :alternation(nodes) | :layers(nodes) => nodes.sum(each => footprint_of(each))
+    :repeat(inner, _) | :spread(inner, _) => footprint_of(inner)
   }
 }
 

@@ -2,8 +2,8 @@
 import net
 import shared_state
 import tasks
-import server/config
 import server/listener
+import ./budget { has_memory_for_patterns }
 import ./calls { Call, ClientId }
 import ./ensemble { Ensemble, Part, Stage }
 import ./fraction { Bar }
@@ -15,36 +15,12 @@ import ./timing { Timing }
 import ./voice { Stretch }
 
 const max_line_size = 8192
-const max_memory = 16 << 20
 
 // The tag of a line that doesn't answer any call.
 const no_tag = "*"
 
-// A player in the middle of a long bar holds about half of this, in a batch of notes and its
-// buffers. The other half covers its voices, the last edit that gets in as the patterns' share
-// fills, and the answers to its rests, of which it can be owed one for each voice.
-const memory_per_connection = 512 << 10
-
-// What one connection may need besides, until it next waits, as to work out a long bar's notes or
-// to switch or cancel a great many voices.
-const working_memory = 4 << 20
-
-// Freed room that's used again may not fit its gaps, and can then take this much of the above.
-const waste_per_connection = 48 << 10
-
-// The listener would give its half of the memory to as many connections as fit. This leaves some of
-// it for their work, since a task that needs much is stopped once memory is three quarters full.
 pub fn options() -> listener.Options {
-  all_that_fit = listener.Options {
-    read_timeout: 60s,
-    shutdown_timeout: 4s,
-    files_per_connection: 0,
-    memory_per_connection,
-    limits: tasks.Limits { cpu: :per_slice(10s), memory: max_memory },
-  }
-
-  admitted = all_that_fit.effective_max_connections() - working_memory / memory_per_connection
-  listener.Options { ..all_that_fit, max_connections: max(admitted, 1) }
+  listener.Options { ..budget.listener_options(), read_timeout: 60s, shutdown_timeout: 4s }
 }
 
 // However the connection ends, even in a panic, dropping this closes the client's voices.
@@ -287,20 +263,6 @@ fn show(edit connection: listener.Connection, tag: Name, voice: Name) {
   connection.send("{tag} OK {plan.sent}\n")
 }
 
-// Patterns mustn't take the memory that's kept for connections and their work, since playing and
-// closing a voice can't be refused.
-fn has_memory_for_patterns(parts: [Part]) -> Bool {
-  connections = options().effective_max_connections()
-  kept = connections * memory_per_connection + working_memory
-  if config.has_memory_for_growth(kept) { return true }
-
-  // The runtime's measure hardly falls when a pattern is freed from among others, so the ensemble
-  // counts that room itself. The measure still limits what the gaps between patterns can waste.
-  if not shared_state.read(Stage, stage => stage.has_freed_room_for(parts)) { return false }
-  in_use = shared_state.read(Stage, stage => stage.memory_of_connections())
-  config.has_memory_for_growth(kept - in_use - connections * waste_per_connection)
-}
-
 // A change copies every call whose edit it replaces, which can take more memory than a connection
 // has. So it gets a task of its own, and running out refuses the call rather than disconnecting.
 fn switch_voices(
@@ -308,7 +270,7 @@ fn switch_voices(
   tag: Name,
   timing: Timing,
   parts: [Part],
-  memory: Int = max_memory,
+  memory: Int = budget.limit_per_task,
 ) -> Bar {
   limits = tasks.Limits { memory }
   tasks.isolated(limits, count_frozen: false, count_nested: false, () => {
