@@ -1,12 +1,13 @@
 // The state that all connections share. A change runs on a draft, so if it fails or panics, the
 // state stays as it was and the other connections carry on.
-import shared_state { SharedState, Table, Tx, Visitor }
+import shared_state { SharedState, Tx, Visitor }
 import ./calls { Call, Calls, ClientId }
 import ./fraction { Bar, Fraction }
 import ./name { Name }
 import ./outcomes { Outcome }
 import ./pattern { Pattern }
 import ./refusal { Refusal }
+import ./streams { Stream, Streams }
 import ./timing { Timing }
 import ./voice { CallId, Edit, Plan, Stretch, Voice }
 
@@ -24,17 +25,13 @@ const max_edits_closed_at_once = 8
 // A pattern, and the voice that is to play it.
 pub data Part { voice: Name, pattern: Frozen<Pattern> }
 
-// An open voice, and the client that opened it.
-data Stream { player: ClientId, voice: Voice }
-
 pub shared port Stage = SharedState<Ensemble>
 
 pub type Ensemble {
-  streams: Table<Name, Stream> = Table(),
+  streams: Streams = Streams(),
   calls: Calls = Calls(),
   last_client: ClientId = 0,
-  pattern_memory: Int = 0,  // The total of the voices' `memory`.
-  peak_memory: Int = 0,     // The highest that `counted_memory` has been.
+  peak_memory: Int = 0,  // The highest that `counted_memory` has been.
 
   // New voices and rests share this, since neither is refused when the patterns' memory is full.
   silence: Frozen<Pattern> = Frozen.of(pattern.silence()),
@@ -156,13 +153,6 @@ spec fn Ensemble.settles_only_as(self, was: Ensemble, outcome: Outcome) -> Bool 
   }
 }
 
-// No voice but this one has been opened, closed or changed.
-spec fn Ensemble.keeps_other_voices(self, was: Ensemble, name: Name) -> Bool {
-  every other: Name {
-    if other != name { identical(@streams.get(other), was.streams.get(other)) }
-  }
-}
-
 // The voice has been closed, or else it has fewer edits left to settle before it is.
 spec fn Ensemble.is_closing(self, was: Ensemble, name: Name) -> Bool {
   if @streams.get(name) is some(now) {
@@ -210,7 +200,7 @@ pub fn Ensemble.leave(edit self, edit tx: Tx, client: ClientId) -> Bool {
   claim @settles_only_as(old self, :closed)
 
   @calls.remove_caller(client)
-  names = @streams.keys_where((_, stream) => stream.player == client)
+  names = @streams.by_name.keys_where((_, stream) => stream.player == client)
   prove every name in names { @is_player(client, name) }
   prove every name: Name {
     if @is_player(client, name) { names.has(name) }
@@ -230,7 +220,7 @@ pub fn Ensemble.open(edit self, player: ClientId, name: Name, first_bar: Bar?) -
   spec is_too_far = first_bar is some(asked) and not (old self).is_within_reach(asked)
   claim succeeds == (is_free and not is_too_far)
   claim if fails { identical(self, old self) }
-  claim @keeps_other_voices(old self, name)
+  claim @streams.keeps_others(old @streams, name)
   claim if succeeds {
     @streams.get(name) is some(now) and now.player == player and now.voice.is_new(result)
   }
@@ -272,7 +262,7 @@ pub fn Ensemble.open(edit self, player: ClientId, name: Name, first_bar: Bar?) -
   latest = default_bar + max_bars_ahead
   if bar > latest and not others.is_empty() { fail Refusal.too_far_ahead(latest) }
 
-  @streams.put(name, Stream { player, voice: Voice(bar, @silence) })
+  @streams.add(name, Stream { player, voice: Voice(bar, @silence) })
   bar
 }
 
@@ -290,12 +280,12 @@ spec fn Ensemble.has_open_voice(self) -> Bool {
 fn Ensemble.open_voices(self) -> List<Name> {
   claim every name: Name { result.has(name) == @streams.has(name) }
 
-  @streams.keys()
+  @streams.by_name.keys()
 }
 
 fn Ensemble.has_room_for_voice(self, player: ClientId) -> Bool {
-  own_voices = @streams.count((_, stream) => stream.player == player)
-  @streams.size() < max_voices and own_voices < max_voices_per_player
+  own_voices = @streams.by_name.count((_, stream) => stream.player == player)
+  @streams.by_name.size() < max_voices and own_voices < max_voices_per_player
 }
 
 // Call this until it returns true, without waiting in between, so that nobody sees it half done.
@@ -307,7 +297,7 @@ pub fn Ensemble.close(edit self, edit tx: Tx, player: ClientId, name: Name) -> B
     identical(self, old self)
   }
 
-  claim @keeps_other_voices(old self, name) and @settles_only_as(old self, :closed)
+  claim @streams.keeps_others(old @streams, name) and @settles_only_as(old self, :closed)
 
   @check_player(player, name)
   @remove(edit tx, name)
@@ -315,16 +305,15 @@ pub fn Ensemble.close(edit self, edit tx: Tx, player: ClientId, name: Name) -> B
 
 fn Ensemble.remove(edit self, edit tx: Tx, name: Name) -> Bool {
   claim result == not @streams.has(name) and @is_closing(old self, name)
-  claim @keeps_other_voices(old self, name) and @settles_only_as(old self, :closed)
+  claim @streams.keeps_others(old @streams, name) and @settles_only_as(old self, :closed)
 
-  edit voice = @streams.at_to_edit(name).voice
-  @pattern_memory -= voice.memory()
-  withdrawn = voice.withdraw_first(max_edits_closed_at_once)
+  (withdrawn, has_more) = @streams.edit_voice(name, voice => {
+    first = voice.withdraw_first(max_edits_closed_at_once)
+    (first, not voice.waiting.is_empty())
+  })
+
   @calls.settle_all(edit tx, withdrawn, name, :closed)
-  if not voice.waiting.is_empty() {
-    @pattern_memory += voice.memory()
-    return false
-  }
+  if has_more { return false }
 
   @streams.remove(name)
   true
@@ -347,21 +336,19 @@ pub fn Ensemble.grant(edit self, player: ClientId, name: Name, credit: Fraction)
     identical(@streams.get(name), (old @streams).get(name))
   }
 
-  claim @keeps_other_voices(old self, name) and identical(@calls, old @calls)
+  claim @streams.keeps_others(old @streams, name) and identical(@calls, old @calls)
 
   @check_player(player, name)
   if fraction.bars(max_bars_per_grant).is_before(credit) { fail Refusal.too_much_credit }
 
-  edit voice = @streams.at_to_edit(name).voice
-  voice.grant(credit)
-  voice.granted
+  @streams.grant(name, credit)
 }
 
 // Returns the next stretch that the voice has credit for, which counts as sent from now on.
 pub fn Ensemble.advance(edit self, edit tx: Tx, player: ClientId, name: Name) -> Stretch? {
   claim succeeds == (old self).is_player(player, name)
   claim if fails { identical(self, old self) }
-  claim @keeps_other_voices(old self, name)
+  claim @streams.keeps_others(old @streams, name)
   claim if succeeds {
     (old @streams).get(name) is some(was) and @streams.get(name) is some(now) and match result {
       some(stretch) => now.voice.has_sent(was.voice, stretch)
@@ -400,14 +387,8 @@ pub fn Ensemble.advance(edit self, edit tx: Tx, player: ClientId, name: Name) ->
   }
 
   @check_player(player, name)
-  edit voice = @streams.at_to_edit(name).voice
-  outgoing = voice.playing.memory
-  stretch = try voice.advance()
-  if stretch.started is some(call) {
-    @pattern_memory -= outgoing
-    @calls.settle(edit tx, call, name, :playing)
-  }
-
+  stretch = try @streams.advance(name)
+  if stretch.started is some(call) { @calls.settle(edit tx, call, name, :playing) }
   stretch
 }
 
@@ -440,7 +421,7 @@ fn Ensemble.next_bar_of(self, names: [Name]) -> Bar {
     any name in names { @streams.get(name)?.voice.next_bar() == result }
   }
 
-  names.map(name => @streams.at(name).voice.next_bar()).max() else 0
+  names.map(name => @streams.by_name.at(name).voice.next_bar()).max() else 0
 }
 
 // ## Edits
@@ -572,12 +553,11 @@ pub fn Ensemble.set(
       }
     }
 
-    stored = pattern.sharing_silence(part.pattern, @silence)
-    change = Edit { call, kind: timing.kind(), bar, pattern: stored }
-    edit voice = @streams.at_to_edit(part.voice).voice
-    held = voice.memory()
-    replaced = voice.schedule(change)
-    @pattern_memory += voice.memory() - held
+    replaced = @streams.edit_voice(part.voice, voice => {
+      stored = pattern.sharing_silence(part.pattern, @silence)
+      voice.schedule(Edit { call, kind: timing.kind(), bar, pattern: stored })
+    })
+
     @calls.settle_all(edit tx, replaced, part.voice, :replaced)
   }
 
@@ -635,7 +615,11 @@ pub fn Ensemble.check_switch(self, names: [Name], timing: Timing) -> Bar {
   }
 
   bar = timing.bar_from(@next_bar_of(names))
-  if not names.all(name => @streams.at(name).voice.has_room_for(timing.kind(), bar)) {
+  prove if timing is :earliest and names is [only] and @streams.get(only) is some(stream) {
+    bar == stream.voice.next_bar() and stream.voice.has_room_for(:set, bar)
+  }
+
+  if not names.all(name => @streams.by_name.at(name).voice.has_room_for(timing.kind(), bar)) {
     fail Refusal.too_many_edits
   }
 
@@ -715,10 +699,7 @@ pub fn Ensemble.cancel(edit self, edit tx: Tx, name: Name, bar: Bar) {
       }
     }
 
-    edit its_voice = @streams.at_to_edit(waiting).voice
-    held = its_voice.memory()
-    its_voice.withdraw(call)
-    @pattern_memory += its_voice.memory() - held
+    @streams.edit_voice(waiting, voice => voice.withdraw(call))
     @calls.settle(edit tx, call, waiting, :cancelled)
   }
 }
@@ -795,11 +776,11 @@ pub fn Ensemble.take_finished_call(edit self, client: ClientId) -> Call? {
 // ## What budget.stet goes by
 
 // About how many bytes the patterns and the calls take.
-fn Ensemble.counted_memory(self) -> Int { @pattern_memory + @calls.memory }
+fn Ensemble.counted_memory(self) -> Int { @streams.memory + @calls.memory }
 
 // About how many bytes earlier patterns and calls have given up, and no others have taken since.
 pub fn Ensemble.freed_room(self) -> Int { @peak_memory - @counted_memory() }
 
-pub fn Ensemble.voice_count(self) -> Size { @streams.size() }
+pub fn Ensemble.voice_count(self) -> Size { @streams.by_name.size() }
 
 pub fn Ensemble.answers_owed(self) -> Int { @calls.answers_owed() }

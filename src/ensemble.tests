@@ -62,7 +62,7 @@ test "an edit that's refused changes no voice, even without a draft to drop" {
   }
 
   expect rehearsal.set("full", ["drums", "bass"]) fails :too_many_edits
-  expect rehearsal.stage.streams.at("drums").voice.waiting.is_empty()
+  expect rehearsal.stage.streams.by_name.at("drums").voice.waiting.is_empty()
 }
 
 test "nothing is left behind by a client that leaves with calls unfinished" {
@@ -70,7 +70,7 @@ test "nothing is left behind by a client that leaves with calls unfinished" {
   expect rehearsal.set("one", ["bass"]) == 1
   expect rehearsal.set("both", ["drums", "bass"]) == 3
   while not rehearsal.stage.leave(edit rehearsal.tx, rehearsal.client) {}
-  expect rehearsal.stage.streams.is_empty() and rehearsal.stage.calls.is_empty()
+  expect rehearsal.stage.streams.by_name.is_empty() and rehearsal.stage.calls.is_empty()
 }
 
 // Every way that a voice's waiting edits can end which a full server mustn't refuse.
@@ -112,8 +112,8 @@ test "ending a voice's edits takes little memory, however wide their calls are" 
     for bar in 0..=16 {
       call = stage.calls.begin(caller, "{bar}", bar, names, is_lone_rest: false)
       kind: voice.Kind = if bar == 0 { :cue } else { :set }
-      _ = stage.streams.at_to_edit(names[0]).voice
-        .schedule(Edit { call, kind, bar, pattern: stage.silence })
+      change = Edit { call, kind, bar, pattern: stage.silence }
+      _ = stage.streams.edit_voice(names[0], voice => voice.schedule(change))
       if are_finished {
         for name in names[1..] { stage.calls.settle(edit tx, call, name, :replaced) }
       }
@@ -191,9 +191,10 @@ test "all the room that edits take is counted, and comes back when they're gone"
   _ = rehearsal.stage.open(rehearsal.client, "keys", 2)
   for step in steps {
     rehearsal.take_step(edit guest, step) catch Refusal(_) {}
-    voices = rehearsal.stage.streams.keys().map(name => rehearsal.stage.streams.at(name).voice)
+    voices = rehearsal.stage.streams.by_name.keys()
+      .map(name => rehearsal.stage.streams.by_name.at(name).voice)
     patterns = voices.flat_map(voice => voice.waiting.map(each => each.pattern) + [voice.playing])
-    expect rehearsal.stage.pattern_memory == patterns.sum(each => each.memory)
+    expect rehearsal.stage.streams.memory == patterns.sum(each => each.memory)
     expect 0 <= rehearsal.stage.calls.memory
     expect rehearsal.stage.counted_memory() <= rehearsal.stage.peak_memory
   }

@@ -381,6 +381,10 @@ pub fn Voice.advance(edit self) -> Stretch? {
     }
   }
 
+  claim if result is some(stretch) and stretch.started is not none {
+    stretch.from == fraction.bars(stretch.from.floor())
+  }
+
   claim if result is some(stretch) and stretch.started is some(call) {
     any change in old @waiting {
       change.call == call
