@@ -23,7 +23,7 @@ test "an edit that would replace too much at once changes nothing, and works a f
     parts_for(voices, "b"),
     memory,
   ) fails :replaces_too_much
-  expect not has_finished_call(client)
+  expect not shared_state.read(Stage, stage => stage.has_finished_call(client))
   for voice in voices {
     expect shared_state
         .read(Stage, stage => stage.show(voice)).queued
