@@ -4,8 +4,8 @@ import tasks
 import server/listener
 import ./budget { has_memory_for_patterns }
 import ./calls { Call, ClientId }
-import ./ensemble { Ensemble, Part, Stage }
-import ./fraction { Bar }
+import ./ensemble { Ensemble, Part, Stage, is_lone_rest }
+import ./fraction { Bar, Fraction }
 import ./name { Name }
 import ./protocol { Command }
 import ./refusal { Refusal }
@@ -13,39 +13,37 @@ import ./timing { Timing }
 import ./voice { Stretch }
 
 pub fn run(edit connection: listener.Connection, client: ClientId, tag: Name, command: Command) {
-  // OPEN, CLOSE, SHOW, CANCEL and CLEAR act on the voice that was asked for.
-  claim before Ensemble.open(_, _, name, bar) {
-    command is :open(voice, first_bar) and name == voice and bar == first_bar
+  // A command only reaches the ensemble through its own function, which gets what was asked for.
+  claim never uses Stage except [open, credit, close, show, cancel, clear, set_or_cue]
+  claim before open(_, _, _, voice, bar) { identical(command, :open(voice, bar)) }
+  claim before credit(_, player, its_tag, voice, amount) {
+    player == client and its_tag == tag and identical(command, :credit(voice, amount))
   }
 
-  claim before Ensemble.close(_, _, _, name) { command is :close(voice) and name == voice }
-  claim before Ensemble.show(_, name) { command is :show(voice) and name == voice }
-  claim before Ensemble.cancel(_, _, name, bar) {
-    match command {
-      :cancel(voice, asked) => name == voice and bar == asked
-      :clear(voice) => name == voice
-      else => false
-    }
+  claim before close(_, _, _, voice) { identical(command, :close(voice)) }
+  claim before show(_, _, voice) { identical(command, :show(voice)) and show never called }
+  claim before cancel(_, _, voice, bar) { identical(command, :cancel(voice, bar)) }
+  claim before clear(_, _, voice) { identical(command, :clear(voice)) }
+  claim before set_or_cue(_, caller, its_tag, timing, parts) {
+    caller == client
+      and its_tag == tag
+      and command is :switch(when, asked)
+      and timing == when
+      and identical(parts, asked)
+      and set_or_cue never called
   }
 
-  claim before Ensemble.clear_next(_, _, name) { command is :clear(voice) and name == voice }
-
-  // A SHOW is one look at the ensemble, and changes nothing.
-  claim if command is :show(_) {
-    shared_state.read.calls.size <= 1 and shared_state.change never called
-  }
-
-  // A call only succeeds if it was carried out, and it's only refused by the ensemble's rules or
-  // for lack of memory.
+  // It only succeeds if that function does, and it's only refused by the ensemble's rules or for
+  // lack of memory.
   claim if succeeds {
     match command {
-      :open(_, _) => Ensemble.open returned _
-      :credit(_, _) => Ensemble.grant returned _
-      :close(_) => Ensemble.close returned true
-      :show(_) => Ensemble.show returned _
-      :cancel(_, _) => Ensemble.cancel returned _
-      :clear(_) => last Ensemble.clear_next returned false
-      :switch(_, _) => Ensemble.set returned _
+      :open(_, _) => open returned _
+      :credit(_, _) => credit returned _
+      :close(_) => close returned _
+      :show(_) => show returned _
+      :cancel(_, _) => cancel returned _
+      :clear(_) => clear returned _
+      :switch(_, _) => set_or_cue returned _
     }
   }
 
@@ -55,114 +53,66 @@ pub fn run(edit connection: listener.Connection, client: ClientId, tag: Name, co
       or has_memory_for_patterns returned false
   }
 
-  // A lone rest reaches the ensemble however full the patterns' memory is, and no other edit does.
-  spec is_lone_rest = command is :switch(when, asked) and ensemble.is_lone_rest(when, asked)
-  claim if is_lone_rest {
-    has_memory_for_patterns never called and switch_voices called
-  }
-
-  claim before Ensemble.set(_, _, _, _, _, _) {
-    is_lone_rest or last has_memory_for_patterns returned true
-  }
-
-  // A SET or a CUE is one change, which has its timing and all of its parts.
-  spec is_edit = command is :switch(_, _)
-  claim if is_edit { shared_state.change.calls.size <= 1 }
-  claim before Ensemble.set(_, _, caller, its_tag, timing, parts) {
-    caller == client
-      and its_tag == tag
-      and command is :switch(when, asked)
-      and timing == when
-      and identical(parts, asked)
-  }
-
-  // It's only refused if that wasn't committed. If it ran out of memory, the runtime says whether
-  // it was.
-  claim if is_edit and fails Refusal(refusal) and refusal is not :replaces_too_much {
-    shared_state.change never returned _
-  }
-
-  // A CREDIT grants what was asked for, and spends it all before it finishes.
-  claim before Ensemble.grant(_, _, name, credit) {
-    command is :credit(voice, amount) and name == voice and credit == amount
-  }
-
-  claim if succeeds and command is :credit(voice, _) { stream(_, client, tag, voice) returned _ }
-
   match command {
-    :open(voice, first_bar) => {
-      bar = shared_state.change(Stage, (stage, _) => stage.open(client, voice, first_bar))
-      connection.send("{tag} OK {bar}\n")
-    }
-    :credit(voice, amount) => {
-      end = shared_state.change(Stage, (stage, _) => stage.grant(client, voice, amount))
-      stream(edit connection, client, tag, voice)
-      connection.send("{tag} OK {end}\n")
-    }
-    :close(voice) => {
-      while not shared_state.change(Stage, (stage, tx) => stage.close(edit tx, client, voice)) {}
-      connection.send("{tag} OK\n")
-    }
+    :open(voice, first_bar) => open(edit connection, client, tag, voice, first_bar)
+    :credit(voice, amount) => credit(edit connection, client, tag, voice, amount)
+    :close(voice) => close(edit connection, client, tag, voice)
     :show(voice) => show(edit connection, tag, voice)
-    :cancel(voice, bar) => {
-      shared_state.change(Stage, (stage, tx) => stage.cancel(edit tx, voice, bar))
-      connection.send("{tag} OK\n")
-    }
-    :clear(voice) => {
-      var dropped = 0
-      while shared_state.change(Stage, (stage, tx) => stage.clear_next(edit tx, voice)) {
-        dropped += 1
-      }
-
-      connection.send("{tag} OK {dropped}\n")
-    }
-    :switch(timing, parts) => {
-      if not ensemble.is_lone_rest(timing, parts) and not has_memory_for_patterns(parts) {
-        // A mistake in a cue is reported ahead of a full memory.
-        if timing.kind() is :cue {
-          names = parts.map(part => part.voice)
-          _ = shared_state.read(Stage, stage => stage.check_switch(names, timing))
-        }
-
-        fail Refusal.out_of_memory
-      }
-
-      bar = switch_voices(client, tag, timing, parts)
-
-      // The call finishes later. Meanwhile this client may be the one that has to grant credit.
-      connection.send("{tag} WAIT {bar}\n")
-    }
+    :cancel(voice, bar) => cancel(edit connection, tag, voice, bar)
+    :clear(voice) => clear(edit connection, tag, voice)
+    :switch(timing, parts) => set_or_cue(edit connection, client, tag, timing, parts)
   }
 }
 
-// The plan is read in one call, so it's all of one moment however slowly it's sent. It goes a line
-// at a time, since the whole reply can be several times as long as a batch of notes.
-fn show(edit connection: listener.Connection, tag: Name, voice: Name) {
-  plan = shared_state.read(Stage, stage => stage.show(voice))
-  connection.send("{tag} PLAYING {voice} {plan.playing.value}\n")
-  for queued in plan.queued {
-    connection.send("{tag} QUEUED {voice} {queued.bar} {queued.kind.name} {queued.source.value}\n")
-  }
+// ## OPEN and CLOSE
 
-  connection.send("{tag} OK {plan.sent}\n")
-}
-
-// A change copies every call whose edit it replaces, which can take more memory than a connection
-// has. So it gets a task of its own, and running out refuses the call rather than disconnecting.
-fn switch_voices(
+fn open(
+  edit connection: listener.Connection,
   client: ClientId,
   tag: Name,
-  timing: Timing,
-  parts: [Part],
-  memory: Int = budget.limit_per_task,
-) -> Bar {
-  limits = tasks.Limits { memory }
-  tasks.isolated(limits, count_frozen: false, count_nested: false, () => {
-    shared_state.change(Stage, (stage, tx) => stage.set(edit tx, client, tag, timing, parts))
-  }) catch tasks.StopReport(report) {
-    if report.reason is :memory and not report.had_side_effect { fail Refusal.replaces_too_much }
-    fail listener.EndReason.aborted
+  voice: Name,
+  first_bar: Bar?,
+) {
+  claim before Ensemble.open(_, _, name, bar) { name == voice and bar == first_bar }
+  claim if succeeds { Ensemble.open returned _ }
+
+  bar = shared_state.change(Stage, (stage, _) => stage.open(client, voice, first_bar))
+  connection.send("{tag} OK {bar}\n")
+}
+
+fn close(edit connection: listener.Connection, client: ClientId, tag: Name, voice: Name) {
+  claim before Ensemble.close(_, _, _, name) { name == voice }
+  claim if succeeds { Ensemble.close returned true }
+
+  as_one_step(() => {
+    while not shared_state.change(Stage, (stage, tx) => stage.close(edit tx, client, voice)) {}
+  })
+
+  connection.send("{tag} OK\n")
+}
+
+// CLOSE and CLEAR can take several changes, and nobody may see one half done. Other clients only
+// run while this one waits, and the compiler refuses any wait in `changes`.
+inline fn as_one_step<R, E>(changes: nonblocking fn() -> R fails E) -> R { changes() }
+
+// ## CREDIT
+
+fn credit(
+  edit connection: listener.Connection,
+  client: ClientId,
+  tag: Name,
+  voice: Name,
+  amount: Fraction,
+) {
+  // It grants what was asked for, and spends it all before it finishes.
+  claim before Ensemble.grant(_, _, name, granted) { name == voice and granted == amount }
+  claim if succeeds {
+    Ensemble.grant returned _ and stream(_, client, tag, voice) returned _
   }
+
+  end = shared_state.change(Stage, (stage, _) => stage.grant(client, voice, amount))
+  stream(edit connection, client, tag, voice)
+  connection.send("{tag} OK {end}\n")
 }
 
 // Spends all of a voice's credit. It goes a bar at a time, so that an edit can still reach the bars
@@ -233,6 +183,74 @@ fn let_others_run() {
   if not tasks.yield_now() { fail listener.EndReason.aborted }
 }
 
+// ## SET and CUE
+
+fn set_or_cue(
+  edit connection: listener.Connection,
+  client: ClientId,
+  tag: Name,
+  timing: Timing,
+  parts: [Part],
+) {
+  // It's one change, which has its timing and all of its parts.
+  claim shared_state.change.calls.size <= 1
+  claim before Ensemble.set(_, _, caller, its_tag, its_timing, its_parts) {
+    caller == client and its_tag == tag and its_timing == timing and identical(its_parts, parts)
+  }
+
+  claim if succeeds { Ensemble.set returned _ }
+
+  // It's only refused if that wasn't committed. If it ran out of memory, the runtime says whether
+  // it was.
+  claim if fails Refusal(refusal) and refusal is not :replaces_too_much {
+    shared_state.change never returned _
+  }
+
+  // A lone rest reaches the ensemble however full the patterns' memory is, and no other edit does.
+  claim if is_lone_rest(timing, parts) {
+    has_memory_for_patterns never called and switch_voices called
+  }
+
+  claim before Ensemble.set(_, _, _, _, _, _) {
+    is_lone_rest(timing, parts) or last has_memory_for_patterns returned true
+  }
+
+  if not is_lone_rest(timing, parts) and not has_memory_for_patterns(parts) {
+    // A mistake in a cue is reported ahead of a full memory.
+    if timing.kind() is :cue {
+      names = parts.map(part => part.voice)
+      _ = shared_state.read(Stage, stage => stage.check_switch(names, timing))
+    }
+
+    fail Refusal.out_of_memory
+  }
+
+  bar = switch_voices(client, tag, timing, parts)
+
+  // The call finishes later. Meanwhile this client may be the one that has to grant credit.
+  connection.send("{tag} WAIT {bar}\n")
+}
+
+// A change copies each call whose edit it replaces, at a byte for every voice that the call names.
+// An edit for many voices can replace thousands of wide calls, which is more than a connection has
+// room for. So it gets a task of its own, and running out refuses the call rather than
+// disconnecting.
+fn switch_voices(
+  client: ClientId,
+  tag: Name,
+  timing: Timing,
+  parts: [Part],
+  memory: Int = budget.limit_per_task,
+) -> Bar {
+  limits = tasks.Limits { memory }
+  tasks.isolated(limits, count_frozen: false, count_nested: false, () => {
+    shared_state.change(Stage, (stage, tx) => stage.set(edit tx, client, tag, timing, parts))
+  }) catch tasks.StopReport(report) {
+    if report.reason is :memory and not report.had_side_effect { fail Refusal.replaces_too_much }
+    fail listener.EndReason.aborted
+  }
+}
+
 pub fn send_finished_calls(edit connection: listener.Connection, client: ClientId) {
   // An edit is only answered with a call that was just taken from this client's outbox.
   claim before Ensemble.take_finished_call(_, caller) { caller == client }
@@ -257,4 +275,45 @@ pub fn send_finished_calls(edit connection: listener.Connection, client: ClientI
   while shared_state.change(Stage, (stage, _) => stage.take_finished_call(client)) is some(call) {
     connection.send(protocol.finished_line(call))
   }
+}
+
+// ## SHOW, CANCEL and CLEAR
+
+// The plan is read in one call, so it's all of one moment however slowly it's sent. It goes a line
+// at a time, since the whole reply can be several times as long as a batch of notes.
+fn show(edit connection: listener.Connection, tag: Name, voice: Name) {
+  // It's one look at that voice, and changes nothing.
+  claim before Ensemble.show(_, name) { name == voice }
+  claim shared_state.read.calls.size <= 1 and shared_state.change never called
+  claim if succeeds { Ensemble.show returned _ }
+
+  plan = shared_state.read(Stage, stage => stage.show(voice))
+  connection.send("{tag} PLAYING {voice} {plan.playing.value}\n")
+  for queued in plan.queued {
+    connection.send("{tag} QUEUED {voice} {queued.bar} {queued.kind.name} {queued.source.value}\n")
+  }
+
+  connection.send("{tag} OK {plan.sent}\n")
+}
+
+fn cancel(edit connection: listener.Connection, tag: Name, voice: Name, bar: Bar) {
+  claim before Ensemble.cancel(_, _, name, its_bar) { name == voice and its_bar == bar }
+  claim if succeeds { Ensemble.cancel returned _ }
+
+  shared_state.change(Stage, (stage, tx) => stage.cancel(edit tx, voice, bar))
+  connection.send("{tag} OK\n")
+}
+
+fn clear(edit connection: listener.Connection, tag: Name, voice: Name) {
+  claim before Ensemble.clear_next(_, _, name) { name == voice }
+  claim before Ensemble.cancel(_, _, name, _) { name == voice }
+  claim if succeeds { last Ensemble.clear_next returned false }
+
+  dropped = as_one_step(() => {
+    var count = 0
+    while shared_state.change(Stage, (stage, tx) => stage.clear_next(edit tx, voice)) { count += 1 }
+    count
+  })
+
+  connection.send("{tag} OK {dropped}\n")
 }
