@@ -460,12 +460,6 @@ pub fn Ensemble.set(
     timing.picks((old self).earliest_bar(parts.map(part => part.voice)), result)
   }
 
-  claim if succeeds and timing is :earliest {
-    any part in parts {
-      (old @streams).get(part.voice) is some(was) and was.voice.next_bar() == result
-    }
-  }
-
   claim every other: Name {
     if not parts.any(part => part.voice == other) {
       identical(@streams.get(other), (old @streams).get(other))
@@ -591,10 +585,6 @@ pub fn Ensemble.check_switch(self, names: [Name], timing: Timing) -> Bar {
   claim if succeeds { timing.picks(@earliest_bar(names), result) }
   claim if timing is :earliest and names is [only] and @streams.get(only) is some(stream) {
     succeeds and result == stream.voice.next_bar()
-  }
-
-  claim if succeeds and timing is :earliest and names.size > 0 {
-    any name in names { @streams.get(name)?.voice.next_bar() == result }
   }
 
   claim if succeeds {

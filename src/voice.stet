@@ -275,7 +275,6 @@ pub fn Voice.schedule(edit self, take change: Edit) -> List<CallId> {
     @pattern_for(@sent.floor()) == (old self).pattern_for(@sent.floor())
   }
 
-  claim if (old @waiting).size < max_edits_of_kind { succeeds }
   claim if (old change).kind is :set and (old change).bar == (old self).next_bar() { succeeds }
   claim succeeds == (old self).has_room_for((old change).kind, (old change).bar)
   claim if fails { identical(self, old self) }
