@@ -16,7 +16,7 @@ pub const max_voices_per_player = 256
 pub const max_bars_per_grant = 1024
 
 // How far past the default bar a voice can be opened, while any other is open.
-const max_bars_ahead = 64
+const max_bars_to_open_ahead = 64
 
 // A change copies the outcomes of every call that it settles. So that closing a voice needs hardly
 // any memory, one that has more than this waiting is closed in several changes.
@@ -179,9 +179,10 @@ pub fn Ensemble.join(edit self) -> ClientId {
   @last_client
 }
 
-// Call this until it returns true. Each call closes at most one of the client's voices, since a
-// change copies every call that it settles, and all of a player's may not fit in a connection's
-// memory.
+// Call this until it returns true. Each call does one step of closing one of the client's voices. A
+// change copies the outcomes of every call that it settles, a byte for each voice that the call
+// names, and thousands of wide calls can be waiting for one player. A full server has no room for
+// all of those at once.
 pub fn Ensemble.leave(edit self, edit tx: Tx, client: ClientId) -> Bool {
   claim if result {
     every name: Name { not @is_player(client, name) }
@@ -259,7 +260,7 @@ pub fn Ensemble.open(edit self, player: ClientId, name: Name, first_bar: Bar?) -
   others = @open_voices()
   default_bar = @next_bar_of(others)
   bar = first_bar else default_bar
-  latest = default_bar + max_bars_ahead
+  latest = default_bar + max_bars_to_open_ahead
   if bar > latest and not others.is_empty() { fail Refusal.too_far_ahead(latest) }
 
   @streams.add(name, Stream { player, voice: Voice(bar, @silence) })
@@ -695,8 +696,9 @@ pub fn Ensemble.cancel(edit self, edit tx: Tx, name: Name, bar: Bar) {
 }
 
 // Cancels the first call that waits for this voice, and returns false if there's none. Call it
-// until then, without waiting in between, so that nobody sees it half done. A busy server may have
-// no room to cancel several wide calls in one change.
+// until then, without waiting in between, so that nobody sees it half done. Cancelling a call
+// copies each of its voices and their lists of edits. One voice's calls may name every other
+// between them, which a full server may have no room to copy in one change.
 pub fn Ensemble.clear_next(edit self, edit tx: Tx, name: Name) -> Bool {
   // If it's refused at all, that's the first time, when nothing has changed.
   claim succeeds == (old self).can_clear(name)

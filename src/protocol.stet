@@ -43,10 +43,10 @@ pub fn parse_command(line: Str) -> Command fails Refusal {
   match verb.upper_ascii()[..] {
     "OPEN" => parse_open(arguments) else fail Refusal.usage("OPEN voice [bar]")
     "CREDIT" => parse_credit(arguments) else fail Refusal.usage("CREDIT voice bars, such as 1/4")
-    "CLOSE" => parse_close(arguments) else fail Refusal.usage("CLOSE voice")
-    "SHOW" => parse_show(arguments) else fail Refusal.usage("SHOW voice")
+    "CLOSE" => :close(parse_only_voice(arguments, "CLOSE voice"))
+    "SHOW" => :show(parse_only_voice(arguments, "SHOW voice"))
     "CANCEL" => parse_cancel(arguments) else fail Refusal.usage("CANCEL voice bar")
-    "CLEAR" => parse_clear(arguments) else fail Refusal.usage("CLEAR voice")
+    "CLEAR" => :clear(parse_only_voice(arguments, "CLEAR voice"))
     "SET" => parse_set(without_first_word(without_first_word(line)))
     "CUE" => parse_cue(without_first_word(without_first_word(line)))
     else => fail Refusal.unknown_command
@@ -66,24 +66,14 @@ fn parse_credit(arguments: [Str]) -> Command? {
   :credit(try Name.of(voice), try fraction.parse(amount))
 }
 
-fn parse_close(arguments: [Str]) -> Command? {
-  [voice] = arguments else return none
-  :close(try Name.of(voice))
-}
-
-fn parse_show(arguments: [Str]) -> Command? {
-  [voice] = arguments else return none
-  :show(try Name.of(voice))
-}
-
 fn parse_cancel(arguments: [Str]) -> Command? {
   [voice, bar] = arguments else return none
   :cancel(try Name.of(voice), try parse_bar(bar))
 }
 
-fn parse_clear(arguments: [Str]) -> Command? {
-  [voice] = arguments else return none
-  :clear(try Name.of(voice))
+fn parse_only_voice(arguments: [Str], usage: Str) -> Name fails Refusal {
+  [voice] = arguments else fail Refusal.usage(usage)
+  Name.of(voice) else fail Refusal.usage(usage)
 }
 
 fn without_first_word(text: Str) -> Str {

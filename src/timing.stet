@@ -5,7 +5,7 @@ import ./refusal { Refusal }
 import ./voice { Kind }
 
 // How far past the earliest bar a cue can be.
-const max_bars_ahead = 256
+const max_bars_to_cue_ahead = 256
 
 // The length of a phrase, in bars.
 pub type Phrase = Int where 1 <= it <= 256
@@ -44,8 +44,8 @@ pub fn Timing.bar_from(self, earliest: Bar) -> Bar fails Refusal {
   match self {
     :earliest => earliest
     :at(bar) if bar < earliest => fail Refusal.late(earliest)
-    :at(bar) if bar > earliest + max_bars_ahead =>
-      fail Refusal.cue_too_far_ahead(earliest + max_bars_ahead)
+    :at(bar) if bar > earliest + max_bars_to_cue_ahead =>
+      fail Refusal.cue_too_far_ahead(earliest + max_bars_to_cue_ahead)
     :at(bar) => bar
     :phrase(length) => Bar.of(earliest.round_up(length)) else fail Refusal.phrase_out_of_range
   }

@@ -91,7 +91,7 @@ test "an edit lets the bar that has begun finish, and takes effect only when its
   expect voice.listen("1/4") == "(2) x"
 }
 
-test "an edit replaces those that wait for its bar or a later one, and keeps the rest" {
+test "a SET replaces the SETs that wait for its bar or a later one, and keeps the rest" {
   var voice = Voice(0)
   for call, text in ["a", "b", "c"] { expect voice.set(call, call + 1, text) == [] }
   expect voice.set(3, 2, "d") == [1, 2]
