@@ -14,6 +14,7 @@ import ./voice { Stretch }
 
 pub fn run(edit connection: listener.Connection, client: ClientId, tag: Name, command: Command) {
   // A command only reaches the ensemble through its own function, which gets what was asked for.
+  // A SHOW or an edit has to be all of one moment, so its function is never called a second time.
   claim never uses Stage except [open, credit, close, show, cancel, clear, set_or_cue]
   claim before open(_, _, _, voice, bar) { identical(command, :open(voice, bar)) }
   claim before credit(_, player, its_tag, voice, amount) {

@@ -67,7 +67,8 @@ pub fn each_is(voices: [Text], what: Str, separator: Str) -> Text {
   voices.map(voice => "{voice}={what}").join(separator)
 }
 
-// Six players of 256 voices each, whose names are short enough for one SET to have them all.
+// Six players of 256 voices each, whose names are short enough for one SET to have them all. The
+// players are only kept so that their voices stay open.
 pub type Crowd { players: List<Client>, pub names: List<Text> }
 
 pub fn Crowd.new(port: net.Port) -> Crowd {
